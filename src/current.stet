@@ -1,0 +1,50 @@
+// Amounts of current, and the two places where they're rounded.
+
+// Loads are added up doubled, so this is the most that an Int can account for.
+pub const max_milliamps = Int.max_value() / 2
+
+pub type Milliamps = Int where 0 <= it <= max_milliamps
+
+// Twice a current, in milliamps. Half of an odd draw isn't a whole number, but twice that half is,
+// so doubled loads can be added and shifted without any rounding.
+pub type Doubled = Int
+
+type Amps = Decimal(3)
+type Hundredths = Decimal(2)
+
+// The part of its rating that a breaker may carry continuously.
+pub type Percent = Hundredths where 0 < it <= 100
+
+// Reads "16A", "1.25A" or "1250mA". Anything finer than a milliamp is refused, and never rounded.
+pub fn parse(text: Str) -> Milliamps? {
+  if text.strip_suffix("mA") is some(digits) { return Milliamps.of(try digits.to_int()) }
+  amps = try Amps.read(try text.strip_suffix("A"))
+  Milliamps.of(amps.units)
+}
+
+// Reads "80%" or "62.5%".
+pub fn parse_percent(text: Str) -> Percent? {
+  Percent.of(try Hundredths.read(try text.strip_suffix("%")))
+}
+
+// Writes 1250 as "1.250 A".
+pub fn format(milliamps: Int) -> Text { "{Amps.units(milliamps)} A" }
+
+// Rounds down, so that a breaker is never allowed more than its share.
+pub fn derate(rating: Milliamps, percent: Percent) -> Milliamps {
+  claim result * 10_000 <= rating * percent.units < (result + 1) * 10_000
+
+  Int(i128(rating) * i128(percent.units) / 10_000)
+}
+
+// Rounds up, so that a load is never understated.
+pub fn halve(load: Doubled) -> Int {
+  claim load <= 2 * result <= load + 1
+
+  load.ceil_div(2)
+}
+
+// If the rounded load is within the rounded limit, the exact load is within the exact limit.
+pub proof fn rounding_hides_nothing(load: Doubled, rating: Milliamps, percent: Percent) {
+  claim if halve(load) <= derate(rating, percent) { load * 10_000 <= 2 * rating * percent.units }
+}
