@@ -10,7 +10,7 @@ pub type Milliamps = Int where 0 <= it <= max_milliamps
 pub type Doubled = Int
 
 type Amps = Decimal(3)
-type Hundredths = Decimal(2)
+pub type Hundredths = Decimal(2)
 
 // The part of its rating that a breaker may carry continuously.
 pub type Percent = Hundredths where 0 < it <= 100

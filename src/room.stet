@@ -1,0 +1,70 @@
+// A room's wiring: two feeds, the breakers below them, and the devices that plug into those.
+import ./current { Milliamps, Percent }
+
+pub type NodeId = Size    // A position in `Room.nodes`.
+pub type DeviceId = Size  // A position in `Room.devices`.
+
+pub const feed_count = 2
+
+pub data Breaker { parent: NodeId, rating: Milliamps }
+
+// A point that current flows through. It's a feed if it has no breaker.
+pub data Node { name: Text, breaker: Breaker? = none }
+
+// Each cord has a power supply of its own, and is given by the breaker that it plugs into.
+pub type Cords = single(NodeId) | dual(NodeId, NodeId)
+pub data Device { name: Text, draw: Milliamps, cords: Cords }
+
+pub table Cord | number: Int {
+  first        | 1
+  second       | 2
+}
+
+// Returns the breaker that a cord plugs into, or none if the device has no such cord.
+pub fn Device.outlet(self, cord: Cord) -> NodeId? {
+  match (@cords, cord) {
+    (:single(outlet), :first) => outlet
+    (:single(_), :second) => none
+    (:dual(outlet, _), :first) => outlet
+    (:dual(_, outlet), :second) => outlet
+  }
+}
+
+// The feeds come first, and each breaker comes after its parent. So there are no loops, and every
+// breaker leads back to one feed.
+pub fn Node.fits_at(self, id: Int) -> Bool {
+  if @breaker is some(breaker) { id >= feed_count and breaker.parent < id } else { id < feed_count }
+}
+
+pub fn Device.plugs_within(self, node_count: Int) -> Bool {
+  match @cords {
+    :single(outlet) => outlet < node_count
+    :dual(first, second) => first < node_count and second < node_count
+  }
+}
+
+pub data Room { continuous: Percent, nodes: List<Node>, devices: List<Device> }
+  where nodes.size >= feed_count
+    and every id, node in nodes { node.fits_at(id) }
+    and every device in devices { device.plugs_within(nodes.size) }
+
+// Returns the most that a breaker may carry continuously, or none for a feed.
+pub fn Room.limit(self, node: NodeId) -> Milliamps? {
+  require node < @nodes.size
+
+  breaker = try @nodes[node].breaker
+  current.derate(breaker.rating, @continuous)
+}
+
+// Returns the nodes that an outlet's current flows through, from itself up to its feed.
+pub fn Room.path(self, outlet: NodeId) -> List<NodeId> {
+  require outlet < @nodes.size
+
+  var path: List<NodeId> = [outlet], at = outlet
+  while @nodes[at].breaker is some(breaker) {
+    at = breaker.parent
+    path.push(at)
+  }
+
+  path
+}

@@ -1,0 +1,26 @@
+fn small_room() -> Room {
+  nodes: List<Node> = [
+    Node { name: "A" },
+    Node { name: "B" },
+    Node { name: "panel", breaker: Breaker { parent: 1, rating: 100_000 } },
+    Node { name: "strip", breaker: Breaker { parent: 2, rating: 20_000 } },
+  ]
+  Room { continuous: 80, nodes, devices: [] }
+}
+
+test "a path leads from an outlet up to its feed" {
+  expect small_room().path(3) == [3, 2, 1]
+  expect small_room().path(0) == [0]
+}
+
+test "a breaker has a limit, and a feed has none" {
+  expect small_room().limit(3) == 16_000
+  expect small_room().limit(1) is none
+}
+
+test "a device has one outlet for each cord" {
+  single = Device { name: "kvm", draw: 1, cords: :single(2) }
+  dual = Device { name: "web", draw: 1, cords: :dual(2, 3) }
+  expect single.outlet(:first) == 2 and single.outlet(:second) is none
+  expect dual.outlet(:first) == 2 and dual.outlet(:second) == 3
+}
