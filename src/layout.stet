@@ -1,0 +1,159 @@
+// Reads the file that describes a room. README.md gives the format.
+import ./current { Milliamps, Percent }
+import ./room { Breaker, Cords, Device, Node, NodeId, Room }
+
+pub table Statement | form: Str {
+  continuous        | "continuous PERCENT"
+  feeds             | "feeds NAME NAME"
+  breaker           | "breaker NAME RATING from PARENT"
+  device            | "device NAME DRAW on BREAKER [BREAKER]"
+}
+
+pub type Problem =
+  | not_utf8
+  | unknown_statement(Text)
+  | malformed(Statement)
+  | repeated(Statement)
+  | missing(Statement)
+  | bad_percent(Text)
+  | bad_current(Text)
+  | unprintable_name
+  | name_taken(Text)
+  | unknown_source(Text)
+  | plugged_into_feed(Text)
+  | too_much_draw
+
+// `line` is none if the problem is with the file as a whole.
+pub data Mistake { line: Int?, problem: Problem }
+
+// Fails at the first mistake, since a verdict on part of a room would be misleading.
+pub fn parse(file: [u8]) -> Room {
+  var draft = Draft {}, line_number = 0
+  for line in without_byte_order_mark(file).split('\n') {
+    line_number += 1
+    draft.add_line(line) catch problem { fail Mistake { line: line_number, problem } }
+  }
+
+  draft.finish() catch problem { fail Mistake { line: none, problem } }
+}
+
+fn without_byte_order_mark(file: [u8]) -> [u8] { file.strip_prefix("\u{feff}") else file }
+
+// A comment starts with a word that begins with #, so that "pdu#2" is a whole name and not "pdu".
+fn words_before_comment(line: Str) -> List<Str> {
+  var words = line.words().list()
+  if words.find_where(word => word.starts_with("#")) is some(comment) { words.truncate(comment) }
+  words
+}
+
+// The part of a room that has been read so far.
+type Draft {
+  continuous: Percent? = none,
+  nodes: List<Node> = [],
+  devices: List<Device> = [],
+  names: Map<Text, Named> = Map(),
+  total_draw: Milliamps = 0,
+}
+
+type Named = node(NodeId) | device
+
+fn Draft.add_line(edit self, line: [u8]) {
+  text = line.utf8() else fail Problem.not_utf8
+  match words_before_comment(text) {
+    [] => {}
+    ["continuous", percent] => @set_continuous(percent)
+    ["feeds", first, second] => @add_feeds(first, second)
+    ["breaker", name, rating, "from", parent] => @add_breaker(name, rating, parent)
+    ["device", name, draw, "on", only] => @add_device(name, draw, :single(@outlet(only)))
+    ["device", name, draw, "on", first, second] => {
+      @add_device(name, draw, :dual(@outlet(first), @outlet(second)))
+    }
+    [keyword, ..] => {
+      statement = Statement.from_name(keyword) else fail Problem.unknown_statement(keyword)
+      fail Problem.malformed(statement)
+    }
+  }
+}
+
+fn Draft.set_continuous(edit self, percent: Str) {
+  if @continuous is not none { fail Problem.repeated(:continuous) }
+  continuous = current.parse_percent(percent) else fail Problem.bad_percent(percent)
+  @continuous = continuous
+}
+
+// A breaker needs a parent, so nothing can be in `nodes` before the feeds are.
+fn Draft.add_feeds(edit self, first: Str, second: Str) {
+  if not @nodes.is_empty() { fail Problem.repeated(:feeds) }
+  @add_node(Node { name: first })
+  @add_node(Node { name: second })
+}
+
+fn Draft.add_breaker(edit self, name: Str, rating: Str, parent: Str) {
+  breaker = Breaker { rating: milliamps(rating), parent: @source(parent) }
+  @add_node(Node { name, breaker })
+}
+
+fn Draft.add_node(edit self, take node: Node) {
+  @declare(node.name, :node(@nodes.size))
+  @nodes.push(node)
+}
+
+fn Draft.add_device(edit self, name: Str, draw: Str, cords: Cords) {
+  device = Device { name, draw: milliamps(draw), cords }
+  @declare(name, :device)
+
+  // No load is ever above the total draw, so this keeps the audit's sums from overflowing.
+  @total_draw = Milliamps.of(@total_draw + device.draw) else fail Problem.too_much_draw
+  @devices.push(device)
+}
+
+fn Draft.declare(edit self, name: Str, named: Named) {
+  if name.chars.any(char => char.is_unsafe_to_print()) { fail Problem.unprintable_name }
+  if @names.has(name) { fail Problem.name_taken(name) }
+  @names[name] = named
+}
+
+fn Draft.source(self, name: Str) -> NodeId {
+  some(:node(node)) = @names.get(name) else fail Problem.unknown_source(name)
+  node
+}
+
+// A cord that went straight to a feed would have a load that no breaker is checked for.
+fn Draft.outlet(self, name: Str) -> NodeId {
+  node = @source(name)
+  if @nodes[node].breaker is none { fail Problem.plugged_into_feed(name) }
+  node
+}
+
+fn Draft.finish(take self) -> Room {
+  continuous = @continuous else fail Problem.missing(:continuous)
+  if @nodes.is_empty() { fail Problem.missing(:feeds) }
+  Room { continuous, nodes: @nodes, devices: @devices }
+}
+
+fn milliamps(text: Str) -> Milliamps { current.parse(text) else fail Problem.bad_current(text) }
+
+pub fn Mistake.message(self) -> Text {
+  if @line is some(line) { "line {line}: {@problem.message()}" } else { @problem.message() }
+}
+
+fn Problem.message(self) -> Text {
+  match self {
+    :not_utf8 => "this isn't UTF-8 text"
+    :unknown_statement(word) => "expected continuous, feeds, breaker or device, but found `{word}`"
+    :malformed(statement) => "expected `{statement.form}`"
+    :repeated(statement) => "there's already a `{statement.name}` line"
+    :missing(statement) => "the file needs a line `{statement.form}`"
+    :bad_percent(word) =>
+      "`{word}` isn't a percentage from 0.01% to 100%, with at most two decimals"
+    :bad_current(word) => {
+      "`{word}` isn't a current such as 16A, 1.25A or 1250mA, "
+        + "in whole milliamps from 0 to {current.max_milliamps}"
+    }
+    :unprintable_name => "a name can't contain a control character"
+    :name_taken(name) => "the name `{name}` is already taken"
+    :unknown_source(name) => "no feed or breaker named `{name}` comes before this line"
+    :plugged_into_feed(name) => "`{name}` is a feed, and a device has to plug into a breaker"
+    :too_much_draw => "the draws add up to more than {current.max_milliamps}mA"
+  }
+}

@@ -1,0 +1,81 @@
+const start = "continuous 80%\nfeeds A B\nbreaker a 20A from A\n"
+
+fn complaint(file: [u8]) -> Text {
+  _ = parse(file) catch mistake { return mistake.message() }
+  "accepted"
+}
+
+test "every kind of line is read" {
+  file = """
+    # A small room
+    feeds A B
+
+    breaker panel 100A from B  # the main panel
+      breaker pdu#2 1500mA from panel
+    device web 1.25A on panel pdu#2
+    device kvm 0A on pdu#2 #panel
+    continuous 62.5%
+    """
+  parsed = parse(file)
+  expect parsed.continuous == 62.5
+  expect parsed.nodes == [
+    Node { name: "A" },
+    Node { name: "B" },
+    Node { name: "panel", breaker: Breaker { parent: 1, rating: 100_000 } },
+    Node { name: "pdu#2", breaker: Breaker { parent: 2, rating: 1500 } },
+  ]
+  expect parsed.devices == [
+    Device { name: "web", draw: 1250, cords: :dual(2, 3) },
+    Device { name: "kvm", draw: 0, cords: :single(3) },
+  ]
+}
+
+test "a byte-order mark, CR LF and tabs make no difference" {
+  expect parse("\u{feff}" + start.replace("\n", "\r\n").replace(" ", "\t")) == parse(start)
+}
+
+test "a wrong line is refused, with its number" {
+  not_current = "isn't a current such as 16A, 1.25A or 1250mA, "
+    + "in whole milliamps from 0 to 4611686018427387903"
+  cases: List<(Text, Text)> = [
+    ("server s 1A on a", "expected continuous, feeds, breaker or device, but found `server`"),
+    ("feeds C", "expected `feeds NAME NAME`"),
+    ("breaker b 20 A from B", "expected `breaker NAME RATING from PARENT`"),
+    ("device s 1A on", "expected `device NAME DRAW on BREAKER [BREAKER]`"),
+    ("device s 1A on a a a", "expected `device NAME DRAW on BREAKER [BREAKER]`"),
+    ("feeds C D", "there's already a `feeds` line"),
+    ("continuous 90%", "there's already a `continuous` line"),
+    ("breaker b 20 from B", "`20` {not_current}"),
+    ("device s -1A on a", "`-1A` {not_current}"),
+    ("device s 1.0004A on a", "`1.0004A` {not_current}"),
+    ("device s\u{1b}[2J 1A on a", "a name can't contain a control character"),
+    ("breaker a 20A from B", "the name `a` is already taken"),
+    ("device B 1A on a", "the name `B` is already taken"),
+    ("breaker b 20A from b", "no feed or breaker named `b` comes before this line"),
+    ("device s 1A on a b", "no feed or breaker named `b` comes before this line"),
+    ("device s 1A on a B", "`B` is a feed, and a device has to plug into a breaker"),
+  ]
+  for (line, message) in cases { expect complaint(start + line) == "line 4: {message}" }
+  expect complaint(concat([start, [0xff]])) == "line 4: this isn't UTF-8 text"
+}
+
+test "a device can't be listed twice, or supply anything" {
+  file = start + "device s 1A on a\n"
+  expect complaint(file + "device s 1A on a") == "line 5: the name `s` is already taken"
+  expect complaint(file + each("device t 1A on s", "breaker t 1A from s"))
+    == "line 5: no feed or breaker named `s` comes before this line"
+}
+
+test "the fraction and the feeds have no defaults" {
+  expect complaint(each("", "feeds A B")) == "the file needs a line `continuous PERCENT`"
+  expect complaint("continuous 80%") == "the file needs a line `feeds NAME NAME`"
+  expect complaint("continuous 0.8")
+    == "line 1: `0.8` isn't a percentage from 0.01% to 100%, with at most two decimals"
+}
+
+test "draws that are too large to add up are refused" {
+  file = start + "device s 4611686018427387903mA on a\n"
+  expect complaint(file) == "accepted"
+  expect complaint(file + "device t 1mA on a")
+    == "line 5: the draws add up to more than 4611686018427387903mA"
+}
