@@ -20,6 +20,10 @@ pub table Cord | number: Int {
   second       | 2
 }
 
+pub fn Cord.other(self) -> Cord {
+  if self == :first { :second } else { :first }
+}
+
 // Returns the breaker that a cord plugs into, or none if the device has no such cord.
 pub fn Device.outlet(self, cord: Cord) -> NodeId? {
   match (@cords, cord) {
@@ -67,4 +71,11 @@ pub fn Room.path(self, outlet: NodeId) -> List<NodeId> {
   }
 
   path
+}
+
+// Returns the path of a cord's outlet, which is empty if the device has no such cord.
+pub fn Room.cord_path(self, device: DeviceId, cord: Cord) -> List<NodeId> {
+  require device < @devices.size
+
+  if @devices[device].outlet(cord) is some(outlet) { @path(outlet) } else { [] }
 }
