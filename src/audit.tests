@@ -1,0 +1,148 @@
+import ./layout
+import ./room { Breaker, Cord, Cords, Device, Node }
+
+const two_strips = "continuous 80%\nfeeds A B\nbreaker a 20A from A\nbreaker b 20A from B\n"
+const feed_a = 0
+const feed_b = 1
+const strip_a = 2
+const strip_b = 3
+
+fn audit_of(devices: Str) -> Audit { run(layout.parse(two_strips + devices)) }
+
+fn overload(scenario: Scenario, node: NodeId, load: Int) -> Finding {
+  Finding { scenario, overloads: [Reading { node, load }], dark: [] }
+}
+
+test "a breaker may reach its limit, but not go a milliamp over" {
+  expect audit_of("device web 16000mA on a b").passes()
+  expect audit_of("device web 16001mA on a b").findings == [
+    overload(:node_fails(feed_a), strip_b, 16_001),
+    overload(:node_fails(feed_b), strip_a, 16_001),
+    overload(:node_fails(strip_a), strip_b, 16_001),
+    overload(:node_fails(strip_b), strip_a, 16_001),
+    overload(:supply_fails(0, :first), strip_b, 16_001),
+    overload(:supply_fails(0, :second), strip_a, 16_001),
+  ]
+}
+
+test "half a milliamp too much is an overload on both sides" {
+  expect audit_of("device web 32001mA on a b").findings[0] == Finding {
+    scenario: :normal,
+    overloads: [Reading { node: strip_a, load: 16_001 }, Reading { node: strip_b, load: 16_001 }],
+    dark: [],
+  }
+}
+
+test "halves are added up before they're rounded" {
+  expect audit_of("device x 1mA on a b\ndevice y 1mA on a b").normal_loads == [1, 1, 1, 1]
+}
+
+test "equipment that can go dark fails the layout, even if it draws nothing" {
+  audit = audit_of("device kvm 0A on a")
+  expect not audit.passes()
+  expect audit.findings.all(finding => finding.dark == [0] and finding.overloads.is_empty())
+  expect audit.findings.map(finding => finding.scenario)
+    == [:node_fails(feed_a), :node_fails(strip_a), :supply_fails(0, :first)]
+}
+
+test "a standing overload isn't repeated under failures that don't add to it" {
+  findings = audit_of("device web 17A on a a").findings
+  expect findings.filter(finding => not finding.overloads.is_empty())
+    == [overload(:normal, strip_a, 17_000)]
+}
+
+// A slow model, from the spec's words. It spreads power down from the feeds, and then adds the
+// loads back up, from scratch for each failure. Floats hold these small halves exactly.
+data Outcome { loads: List<F64>, dark: List<DeviceId> }
+
+fn model_cords(device: Device) -> List<(Cord, NodeId)> {
+  match device.cords {
+    :single(only) => [(:first, only)]
+    :dual(first, second) => [(:first, first), (:second, second)]
+  }
+}
+
+fn model_outcome(room: Room, scenario: Scenario) -> Outcome {
+  var has_power = List<Bool>()
+  for id, node in room.nodes {
+    is_supplied = if node.breaker is some(breaker) { has_power[breaker.parent] } else { true }
+    has_power.push(is_supplied and scenario != :node_fails(id))
+  }
+
+  var loads = List.filled(room.nodes.size, 0.0), dark = List<DeviceId>()
+  for id, device in room.devices {
+    working = model_cords(device)
+      .filter(((cord, outlet)) => has_power[outlet] and scenario != :supply_fails(id, cord))
+    if working.is_empty() { dark.push(id) }
+    for (_, outlet) in working { loads[outlet] += F64(device.draw) / F64(working.size) }
+  }
+
+  for id, node in reverse room.nodes {
+    if node.breaker is some(breaker) { loads[breaker.parent] += loads[id] }
+  }
+
+  Outcome { loads, dark }
+}
+
+fn rounded_up(load: F64) -> Int {
+  load.ceil().to_int() else panic("the model's loads are small")
+}
+
+fn model_audit(room: Room) -> Audit {
+  var tried: List<Scenario> = [:normal]
+  for id, _ in room.nodes { tried.push(:node_fails(id)) }
+  for id, device in room.devices {
+    for (cord, _) in model_cords(device) { tried.push(:supply_fails(id, cord)) }
+  }
+
+  normal = model_outcome(room, :normal).loads
+  var peaks = List.filled(room.nodes.size, Peak { load: 0, scenario: :normal })
+  var findings = List<Finding>()
+  for scenario in tried {
+    outcome = model_outcome(room, scenario)
+    var overloads = List<Reading>()
+    for node, exact in outcome.loads {
+      load = rounded_up(exact)
+      if load > peaks[node].load { peaks[node] = Peak { load, scenario } }
+      breaker = room.nodes[node].breaker else continue
+      is_news = scenario == :normal or exact > normal[node]
+      if is_news and load * 10_000 > breaker.rating * room.continuous.units {
+        overloads.push(Reading { node, load })
+      }
+    }
+
+    if overloads.size + outcome.dark.size > 0 {
+      findings.push(Finding { scenario, overloads, dark: outcome.dark })
+    }
+  }
+
+  Audit { normal_loads: normal.map(rounded_up), peaks, findings }
+}
+
+// With small numbers, loads often land on a limit or just beside it.
+type Rating = Int where 0 <= it <= 60
+type Draw = Int where 0 <= it <= 15
+
+test "the audit matches a slow model" (
+  continuous: current.Percent,
+  breakers: List<(u8, Rating)>,
+  plugs: List<(Draw, u8, u8?)>,
+) {
+  var nodes: List<Node> = [Node { name: "A" }, Node { name: "B" }]
+  for (parent, rating) in breakers {
+    nodes.push(Node { name: "", breaker: Breaker { parent: Int(parent) % nodes.size, rating } })
+  }
+
+  var devices = List<Device>()
+  for (draw, first, second) in plugs {
+    cords: Cords = match second {
+      none => :single(Int(first) % nodes.size)
+      some(other) => :dual(Int(first) % nodes.size, Int(other) % nodes.size)
+    }
+
+    devices.push(Device { name: "", draw, cords })
+  }
+
+  room = Room { continuous, nodes, devices }
+  expect run(room) == model_audit(room)
+}
