@@ -60,12 +60,39 @@ pub fn Room.limit(self, node: NodeId) -> Milliamps? {
   current.derate(breaker.rating, @continuous)
 }
 
+// Says whether `node` is `outlet` itself, or is between it and the mains.
+pub spec fn Room.leads_through(self, outlet: Int, node: Int) -> Bool {
+  decreases outlet
+  claim if result { 0 <= node <= outlet < @nodes.size }
+
+  here = @nodes.get(outlet) else return false
+  outlet == node or (here.breaker is some(breaker) and @leads_through(breaker.parent, node))
+}
+
+pub spec fn Room.cord_leads_through(self, device: Int, cord: Cord, node: Int) -> Bool {
+  @devices.get(device) is some(found)
+    and found.outlet(cord) is some(outlet)
+    and @leads_through(outlet, node)
+}
+
 // Returns the nodes that an outlet's current flows through, from itself up to its feed.
 pub fn Room.path(self, outlet: NodeId) -> List<NodeId> {
   require outlet < @nodes.size
+  claim every node: NodeId {
+    result.count_of(node) == if @leads_through(outlet, node) { 1 } else { 0 }
+  }
 
   var path: List<NodeId> = [outlet], at = outlet
   while @nodes[at].breaker is some(breaker) {
+    invariant at < @nodes.size
+    invariant every node: NodeId {
+      if node <= at { @leads_through(outlet, node) == @leads_through(at, node) }
+    }
+
+    invariant every node: NodeId {
+      path.count_of(node) == if node >= at and @leads_through(outlet, node) { 1 } else { 0 }
+    }
+
     at = breaker.parent
     path.push(at)
   }
@@ -76,6 +103,9 @@ pub fn Room.path(self, outlet: NodeId) -> List<NodeId> {
 // Returns the path of a cord's outlet, which is empty if the device has no such cord.
 pub fn Room.cord_path(self, device: DeviceId, cord: Cord) -> List<NodeId> {
   require device < @devices.size
+  claim every node: NodeId {
+    result.count_of(node) == if @cord_leads_through(device, cord, node) { 1 } else { 0 }
+  }
 
   if @devices[device].outlet(cord) is some(outlet) { @path(outlet) } else { [] }
 }

@@ -1,0 +1,89 @@
+// The spec's rules, stated in the slow and obvious way. None of this runs: the claims in flow and
+// audit say that their answers agree with it.
+import ./flow { Scenario }
+import ./room { Cord, Room }
+
+// A cord is live unless its own power supply has failed, or something between it and the mains.
+pub spec fn is_live(room: Room, scenario: Scenario, device: Int, cord: Cord) -> Bool {
+  found = room.devices.get(device) else return false
+  if cord == :second and found.cords is :single(_) { return false }
+  match scenario {
+    :normal => true
+    :node_fails(node) => not room.cord_leads_through(device, cord, node)
+    :supply_fails(failed_device, failed_cord) =>
+      not (failed_device == device and failed_cord == cord)
+  }
+}
+
+pub spec fn is_powered(room: Room, scenario: Scenario, device: Int) -> Bool {
+  is_live(room, scenario, device, :first) or is_live(room, scenario, device, :second)
+}
+
+// This and the loads below are doubled, and so they're exact.
+pub spec fn demand(room: Room, scenario: Scenario, device: Int) -> Int {
+  if is_powered(room, scenario, device) { 2 * room.devices[device].draw } else { 0 }
+}
+
+pub spec fn cord_load(room: Room, scenario: Scenario, device: Int, cord: Cord) -> Int {
+  if not is_live(room, scenario, device, cord) { return 0 }
+  is_split = is_live(room, scenario, device, :first) and is_live(room, scenario, device, :second)
+  if is_split { demand(room, scenario, device) / 2 } else { demand(room, scenario, device) }
+}
+
+pub spec fn cord_load_at(
+  room: Room,
+  scenario: Scenario,
+  device: Int,
+  cord: Cord,
+  node: Int,
+) -> Int {
+  if room.cord_leads_through(device, cord, node) {
+    cord_load(room, scenario, device, cord)
+  } else {
+    0
+  }
+}
+
+pub spec fn device_load_at(room: Room, scenario: Scenario, device: Int, node: Int) -> Int {
+  cord_load_at(room, scenario, device, :first, node)
+    + cord_load_at(room, scenario, device, :second, node)
+}
+
+pub spec fn load(room: Room, scenario: Scenario, node: Int) -> Int {
+  range_list(0, room.devices.size).sum(device => device_load_at(room, scenario, device, node))
+}
+
+// No node carries more of a device than it draws, and one that both cords lead back to carries
+// exactly that.
+pub proof fn nothing_counts_twice(room: Room, scenario: Scenario, device: Int, node: Int) {
+  claim 0 <= device_load_at(room, scenario, device, node) <= demand(room, scenario, device)
+  claim if room.cord_leads_through(device, :first, node)
+      and room.cord_leads_through(device, :second, node) {
+    device_load_at(room, scenario, device, node) == demand(room, scenario, device)
+  }
+}
+
+// Together, the two feeds deliver exactly what the powered devices draw.
+pub proof fn nothing_vanishes(room: Room, scenario: Scenario) {
+  claim load(room, scenario, 0) + load(room, scenario, 1)
+    == range_list(0, room.devices.size).sum(device => demand(room, scenario, device))
+
+  prove every outlet in 0..room.nodes.size {
+    room.leads_through(outlet, 0) != room.leads_through(outlet, 1)
+  } by {
+    reaches_one_feed(room, outlet)
+  }
+
+  prove every device in 0..room.devices.size {
+    device_load_at(room, scenario, device, 0) + device_load_at(room, scenario, device, 1)
+      == demand(room, scenario, device)
+  }
+}
+
+proof fn reaches_one_feed(room: Room, outlet: Int) {
+  require 0 <= outlet < room.nodes.size
+  decreases outlet
+  claim room.leads_through(outlet, 0) != room.leads_through(outlet, 1)
+
+  if room.nodes[outlet].breaker is some(breaker) { reaches_one_feed(room, breaker.parent) }
+}
