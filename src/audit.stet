@@ -2,6 +2,7 @@
 import ./current
 import ./flow { Network, Scenario }
 import ./room { DeviceId, NodeId, Room }
+import ./rules
 
 // The loads in this module are in milliamps.
 pub data Reading { node: NodeId, load: Int }
@@ -20,14 +21,35 @@ pub fn Audit.passes(self) -> Bool { @findings.is_empty() }
 
 // Lists normal running, and then the failure of each feed, breaker and power supply.
 pub fn scenarios(room: Room) -> List<Scenario> {
+  claim every scenario: Scenario { result.has(scenario) == rules.can_happen(room, scenario) }
+
   var scenarios: List<Scenario> = [:normal]
-  for node in 0..room.nodes.size { scenarios.push(:node_fails(node)) }
+  for node in 0..room.nodes.size {
+    invariant every scenario: Scenario {
+      scenarios.has(scenario) == is_among_first(room, node, 0, scenario)
+    }
+
+    scenarios.push(:node_fails(node))
+  }
+
   for id, device in room.devices {
+    invariant every scenario: Scenario {
+      scenarios.has(scenario) == is_among_first(room, room.nodes.size, id, scenario)
+    }
+
     scenarios.push(:supply_fails(id, :first))
     if device.cords is :dual(_, _) { scenarios.push(:supply_fails(id, :second)) }
   }
 
   scenarios
+}
+
+spec fn is_among_first(room: Room, node_count: Int, device_count: Int, scenario: Scenario) -> Bool {
+  match scenario {
+    :normal => true
+    :node_fails(node) => node < node_count
+    :supply_fails(device, cord) => device < device_count and rules.has_cord(room, device, cord)
+  }
 }
 
 pub fn run(room: Room) -> Audit {
@@ -51,6 +73,8 @@ pub fn run(room: Room) -> Audit {
 
 // Returns the loads that a failure raises, or all of them for normal running, in the file's order.
 fn raised_loads(network: Network, scenario: Scenario) -> List<Reading> {
+  proved require rules.can_happen(network.room, scenario)
+
   var readings = List<Reading>()
   if scenario == :normal {
     for node, load in network.normal_loads {

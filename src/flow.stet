@@ -4,10 +4,13 @@
 // normal running, and each failure is worked out as a shift from there.
 import ./current { Doubled }
 import ./room { Cord, DeviceId, NodeId, Room }
+import ./rules
 
 pub type Scenario = normal | node_fails(NodeId) | supply_fails(DeviceId, Cord)
 
 fn is_live(room: Room, scenario: Scenario, device: DeviceId, cord: Cord) -> Bool {
+  claim result == rules.is_live(room, scenario, device, cord)
+
   outlet = room.devices[device].outlet(cord) else return false
   match scenario {
     :normal => true
@@ -17,14 +20,27 @@ fn is_live(room: Room, scenario: Scenario, device: DeviceId, cord: Cord) -> Bool
 }
 
 fn is_dark(room: Room, scenario: Scenario, device: DeviceId) -> Bool {
+  claim result == not rules.is_powered(room, scenario, device)
+
   not is_live(room, scenario, device, :first) and not is_live(room, scenario, device, :second)
 }
 
 // Two live cords carry half of the draw each, and one alone carries all of it.
 fn cord_load(room: Room, scenario: Scenario, device: DeviceId, cord: Cord) -> Doubled {
+  claim result == rules.cord_load(room, scenario, device, cord)
+
   if not is_live(room, scenario, device, cord) { return 0 }
   draw = room.devices[device].draw
   if is_live(room, scenario, device, cord.other()) { draw } else { 2 * draw }
+}
+
+spec fn depends_on(room: Room, device: Int, node: Int) -> Bool {
+  room.cord_leads_through(device, :first, node) or room.cord_leads_through(device, :second, node)
+}
+
+// Lists those of the first `count` devices that depend on a node.
+spec fn dependents_among(room: Room, count: Int, node: Int) -> [Int] {
+  range_list(0, count).filter(device => depends_on(room, device, node))
 }
 
 // A room in normal running. Both lists have an item for each node.
@@ -33,14 +49,27 @@ pub type Network {
   pub readonly normal_loads: List<Doubled>,
   dependents: List<List<DeviceId>>,
 }
+  claim @normal_loads.size == @room.nodes.size and @dependents.size == @room.nodes.size
+  claim every node, load in @normal_loads { load == rules.load(@room, :normal, node) }
+  claim every node, devices in @dependents {
+    devices == dependents_among(@room, @room.devices.size, node)
+  }
 
 pub fn Network.new(take room: Room) -> Network {
   Network { normal_loads: add_up_normal_loads(room), dependents: find_dependents(room), room }
 }
 
 fn add_up_normal_loads(room: Room) -> List<Doubled> {
+  claim result.size == room.nodes.size
+  claim every node, load in result { load == rules.load(room, :normal, node) }
+
   var loads = List.filled(room.nodes.size, 0)
   for device in 0..room.devices.size {
+    invariant loads.size == room.nodes.size
+    invariant every node, load in loads {
+      load == range_list(0, device).sum(added => rules.device_load_at(room, :normal, added, node))
+    }
+
     add_normal_load(edit loads, room, device, :first)
     add_normal_load(edit loads, room, device, :second)
   }
@@ -49,28 +78,71 @@ fn add_up_normal_loads(room: Room) -> List<Doubled> {
 }
 
 fn add_normal_load(edit loads: List<Doubled>, room: Room, device: DeviceId, cord: Cord) {
+  claim loads.size == (old loads).size
+  claim every node, total in loads {
+    total == (old loads)[node] + rules.cord_load_at(room, :normal, device, cord, node)
+  }
+
   load = cord_load(room, :normal, device, cord)
-  for node in room.cord_path(device, cord) { loads[node] += load }
+  path = room.cord_path(device, cord)
+  for at, node in path {
+    invariant loads.size == (old loads).size
+    invariant every other, total in loads {
+      total == (old loads)[other] + load * path[..at].count_of(other)
+    }
+
+    loads[node] += load
+  }
 }
 
 // Lists, for each node, the devices with a cord that leads back through it.
 fn find_dependents(room: Room) -> List<List<DeviceId>> {
+  claim result.size == room.nodes.size
+  claim every node, devices in result { devices == dependents_among(room, room.devices.size, node) }
+
   var dependents = List.filled(room.nodes.size, List<DeviceId>())
   for device in 0..room.devices.size {
-    first_path = room.cord_path(device, :first)
-    for node in first_path { dependents[node].push(device) }
+    invariant dependents.size == room.nodes.size
+    invariant every node, devices in dependents { devices == dependents_among(room, device, node) }
 
-    // A device that was listed twice would have its load shifted twice.
-    for node in room.cord_path(device, :second) {
-      if not first_path.has(node) { dependents[node].push(device) }
-    }
+    add_dependent(edit dependents, room, device)
   }
 
   dependents
 }
 
+fn add_dependent(edit dependents: List<List<DeviceId>>, room: Room, device: DeviceId) {
+  claim dependents.size == (old dependents).size
+  claim every node, devices in dependents {
+    devices
+      == if depends_on(room, device, node) {
+        (old dependents)[node] + [device]
+      } else {
+        (old dependents)[node]
+      }
+  }
+
+  // This is a Set because a device that was listed twice would have its load shifted twice.
+  nodes = Set.of(room.cord_path(device, :first) + room.cord_path(device, :second))
+  for node in nodes {
+    invariant dependents.size == (old dependents).size
+    invariant every other, devices in dependents {
+      devices
+        == if nodes.has(other) and not _rest.has(other) {
+          (old dependents)[other] + [device]
+        } else {
+          (old dependents)[other]
+        }
+    }
+
+    dependents[node].push(device)
+  }
+}
+
 // Returns the devices that lose a cord.
 fn Network.affected(self, scenario: Scenario) -> List<DeviceId> {
+  claim result == affected_by(@room, scenario)
+
   match scenario {
     :normal => []
     :node_fails(node) => @dependents[node]
@@ -79,18 +151,89 @@ fn Network.affected(self, scenario: Scenario) -> List<DeviceId> {
 }
 
 pub fn Network.dark_devices(self, scenario: Scenario) -> List<DeviceId> {
+  proved require rules.can_happen(@room, scenario)
+  claim every device: DeviceId {
+    result.has(device)
+      == (device < @room.devices.size and not rules.is_powered(@room, scenario, device))
+  }
+
   @affected(scenario).filter(device => is_dark(@room, scenario, device))
 }
 
 // Returns how far each node's load moves from normal. A node that's left out doesn't move.
 pub fn Network.shifts(self, scenario: Scenario) -> Map<NodeId, Doubled> {
+  proved require rules.can_happen(@room, scenario)
+  claim every node: NodeId {
+    (result.get(node) else 0)
+      == rules.load(@room, scenario, node) - rules.load(@room, :normal, node)
+  }
+
+  affected = @affected(scenario)
   var shifts = Map<NodeId, Doubled>()
-  for device in @affected(scenario) {
+  for at, device in affected {
+    invariant every node: NodeId {
+      (shifts.get(node) else 0)
+        == affected[..at].sum(moved => shift_at(@room, scenario, moved, node))
+    }
+
     add_shift(edit shifts, @room, scenario, device, :first)
     add_shift(edit shifts, @room, scenario, device, :second)
   }
 
+  prove every node: NodeId {
+    affected.sum(moved => shift_at(@room, scenario, moved, node))
+      == rules.load(@room, scenario, node) - rules.load(@room, :normal, node)
+  } by {
+    only_affected_shift(@room, scenario, node)
+  }
+
   shifts
+}
+
+spec fn shift_at(room: Room, scenario: Scenario, device: Int, node: Int) -> Int {
+  rules.device_load_at(room, scenario, device, node)
+    - rules.device_load_at(room, :normal, device, node)
+}
+
+spec fn affected_by(room: Room, scenario: Scenario) -> [Int] {
+  match scenario {
+    :normal => []
+    :node_fails(node) => dependents_among(room, room.devices.size, node)
+    :supply_fails(device, _) => [device]
+  }
+}
+
+proof fn only_affected_shift(room: Room, scenario: Scenario, node: Int) {
+  require rules.can_happen(room, scenario)
+  claim affected_by(room, scenario).sum(device => shift_at(room, scenario, device, node))
+    == rules.load(room, scenario, node) - rules.load(room, :normal, node)
+
+  devices = range_list(0, room.devices.size)
+  match scenario {
+    :normal => {}
+    :node_fails(failed) => {
+      filter_sum(
+        devices,
+        device => depends_on(room, device, failed),
+        device => shift_at(room, scenario, device, node),
+      )
+      sum_same(
+        devices,
+        device => if depends_on(room, device, failed) {
+          shift_at(room, scenario, device, node)
+        } else {
+          0
+        },
+        device => shift_at(room, scenario, device, node),
+      )
+    }
+    :supply_fails(failed, _) => sum_differs_at(
+      devices,
+      failed,
+      device => rules.device_load_at(room, scenario, device, node),
+      device => rules.device_load_at(room, :normal, device, node),
+    )
+  }
 }
 
 fn add_shift(
@@ -100,6 +243,20 @@ fn add_shift(
   device: DeviceId,
   cord: Cord,
 ) {
+  claim every node: NodeId {
+    (shifts.get(node) else 0) - ((old shifts).get(node) else 0)
+      == rules.cord_load_at(room, scenario, device, cord, node)
+        - rules.cord_load_at(room, :normal, device, cord, node)
+  }
+
   shift = cord_load(room, scenario, device, cord) - cord_load(room, :normal, device, cord)
-  for node in room.cord_path(device, cord) { shifts.get_or_insert(node, 0) += shift }
+  path = room.cord_path(device, cord)
+  for at, node in path {
+    invariant every other: NodeId {
+      (shifts.get(other) else 0)
+        == ((old shifts).get(other) else 0) + shift * path[..at].count_of(other)
+    }
+
+    shifts.get_or_insert(node, 0) += shift
+  }
 }

@@ -3,10 +3,22 @@
 import ./flow { Scenario }
 import ./room { Cord, Room }
 
+// Any feed, any breaker and any power supply in the room can fail.
+pub spec fn can_happen(room: Room, scenario: Scenario) -> Bool {
+  match scenario {
+    :normal => true
+    :node_fails(node) => node < room.nodes.size
+    :supply_fails(device, cord) => has_cord(room, device, cord)
+  }
+}
+
+pub spec fn has_cord(room: Room, device: Int, cord: Cord) -> Bool {
+  room.devices.get(device) is some(found) and (cord == :first or found.cords is :dual(_, _))
+}
+
 // A cord is live unless its own power supply has failed, or something between it and the mains.
 pub spec fn is_live(room: Room, scenario: Scenario, device: Int, cord: Cord) -> Bool {
-  found = room.devices.get(device) else return false
-  if cord == :second and found.cords is :single(_) { return false }
+  if not has_cord(room, device, cord) { return false }
   match scenario {
     :normal => true
     :node_fails(node) => not room.cord_leads_through(device, cord, node)
