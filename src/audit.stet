@@ -52,28 +52,131 @@ spec fn is_among_first(room: Room, node_count: Int, device_count: Int, scenario:
   }
 }
 
+spec fn is_raised(room: Room, scenario: Scenario, node: Int) -> Bool {
+  scenario == :normal or rules.load(room, scenario, node) > rules.load(room, :normal, node)
+}
+
+spec fn must_list(room: Room, scenario: Scenario, node: Int) -> Bool {
+  rules.is_overloaded(room, scenario, node) and is_raised(room, scenario, node)
+}
+
+spec fn must_report(room: Room, scenario: Scenario) -> Bool {
+  (any node in 0..room.nodes.size { must_list(room, scenario, node) })
+    or any device in 0..room.devices.size { not rules.is_powered(room, scenario, device) }
+}
+
+// Says that a finding has all that goes wrong in its scenario, and nothing else.
+spec fn is_accurate(room: Room, finding: Finding) -> Bool {
+  scenario = finding.scenario
+  overloads_are_real = every overload in finding.overloads {
+    must_list(room, scenario, overload.node)
+      and overload.load == rules.milliamps(room, scenario, overload.node)
+  }
+
+  none_is_missed = every node in 0..room.nodes.size {
+    if must_list(room, scenario, node) {
+      any overload in finding.overloads { overload.node == node }
+    }
+  }
+
+  dark_is_exact = every device: DeviceId {
+    finding.dark.has(device)
+      == (device < room.devices.size and not rules.is_powered(room, scenario, device))
+  }
+
+  overloads_are_real and none_is_missed and dark_is_exact
+}
+
 pub fn run(room: Room) -> Audit {
+  // A layout passes exactly when it survives normal running and every single failure.
+  claim result.passes() == every scenario: Scenario {
+    if rules.can_happen(room, scenario) { rules.survives(room, scenario) }
+  }
+
+  claim every finding in result.findings {
+    rules.can_happen(room, finding.scenario) and is_accurate(room, finding)
+  }
+
+  claim every scenario: Scenario {
+    if rules.can_happen(room, scenario) and must_report(room, scenario) {
+      any finding in result.findings { finding.scenario == scenario }
+    }
+  }
+
+  // Nobody approves a room in which an unrounded load could exceed an unrounded limit.
+  claim if result.passes() {
+    every scenario: Scenario {
+      every id, node in room.nodes {
+        if rules.can_happen(room, scenario) and node.breaker is some(breaker) {
+          rules.load(room, scenario, id) * 10_000 <= 2 * breaker.rating * room.continuous.units
+        }
+      }
+    }
+  }
+
   network = Network(room)
   normal_loads = network.normal_loads.map(load => current.halve(load))
   var peaks = normal_loads.map(load => Peak { load, scenario: :normal })
   var findings = List<Finding>()
-  for scenario in scenarios(room) {
+  to_try = scenarios(room)
+  for at, scenario in to_try {
+    invariant every finding in findings {
+      rules.can_happen(room, finding.scenario)
+        and must_report(room, finding.scenario)
+        and is_accurate(room, finding)
+    }
+
+    invariant every tried in to_try[..at] {
+      if must_report(room, tried) {
+        any finding in findings { finding.scenario == tried }
+      }
+    }
+
     readings = raised_loads(network, scenario)
     raise_peaks(edit peaks, scenario, readings)
-
-    overloads = readings.filter(reading => is_over_limit(room, reading))
-    dark = network.dark_devices(scenario)
-    if not overloads.is_empty() or not dark.is_empty() {
-      findings.push(Finding { scenario, overloads, dark })
-    }
+    if examine(network, scenario, readings) is some(finding) { findings.push(finding) }
   }
 
+  // An overload that a failure doesn't raise is there in normal running too, so it isn't missed.
+  prove if findings.is_empty() { not must_report(room, :normal) }
+  prove if not findings.is_empty() { not rules.survives(room, findings[0].scenario) }
   Audit { normal_loads, peaks, findings }
+}
+
+fn examine(network: Network, scenario: Scenario, readings: [Reading]) -> Finding? {
+  proved require rules.can_happen(network.room, scenario)
+  proved require are_raised_loads(network.room, scenario, readings)
+  claim (result is not none) == must_report(network.room, scenario)
+  claim if result is some(finding) {
+    finding.scenario == scenario and is_accurate(network.room, finding)
+  }
+
+  overloads = readings.filter(reading => is_over_limit(network.room, reading))
+  dark = network.dark_devices(scenario)
+  if overloads.is_empty() and dark.is_empty() { return none }
+  prove if not dark.is_empty() { dark.has(dark[0]) }
+  prove if not overloads.is_empty() { must_list(network.room, scenario, overloads[0].node) }
+  Finding { scenario, overloads, dark }
+}
+
+spec fn are_raised_loads(room: Room, scenario: Scenario, readings: [Reading]) -> Bool {
+  are_real = every reading in readings {
+    reading.node < room.nodes.size
+      and is_raised(room, scenario, reading.node)
+      and reading.load == rules.milliamps(room, scenario, reading.node)
+  }
+
+  are_real and every node in 0..room.nodes.size {
+    if is_raised(room, scenario, node) {
+      any reading in readings { reading.node == node }
+    }
+  }
 }
 
 // Returns the loads that a failure raises, or all of them for normal running, in the file's order.
 fn raised_loads(network: Network, scenario: Scenario) -> List<Reading> {
   proved require rules.can_happen(network.room, scenario)
+  claim are_raised_loads(network.room, scenario, result)
 
   var readings = List<Reading>()
   if scenario == :normal {
@@ -81,7 +184,14 @@ fn raised_loads(network: Network, scenario: Scenario) -> List<Reading> {
       readings.push(Reading { node, load: current.halve(load) })
     }
   } else {
-    for node, shift in network.shifts(scenario) {
+    shifts = network.shifts(scenario)
+    for node, shift in shifts {
+      invariant every done: NodeId {
+        if (shifts.get(done) else 0) > 0 and not _rest.has(done) {
+          any reading in readings { reading.node == done }
+        }
+      }
+
       if shift > 0 {
         readings.push(Reading { node, load: current.halve(network.normal_loads[node] + shift) })
       }

@@ -65,6 +65,22 @@ pub spec fn load(room: Room, scenario: Scenario, node: Int) -> Int {
   range_list(0, room.devices.size).sum(device => device_load_at(room, scenario, device, node))
 }
 
+pub spec fn milliamps(room: Room, scenario: Scenario, node: Int) -> Int {
+  load(room, scenario, node).ceil_div(2)
+}
+
+// A percentage's units are ten-thousandths of the whole.
+pub spec fn is_overloaded(room: Room, scenario: Scenario, node: Int) -> Bool {
+  room.nodes.get(node) is some(found)
+    and found.breaker is some(breaker)
+    and milliamps(room, scenario, node) * 10_000 > breaker.rating * room.continuous.units
+}
+
+pub spec fn survives(room: Room, scenario: Scenario) -> Bool {
+  (every node in 0..room.nodes.size { not is_overloaded(room, scenario, node) })
+    and every device in 0..room.devices.size { is_powered(room, scenario, device) }
+}
+
 // No node carries more of a device than it draws, and one that both cords lead back to carries
 // exactly that.
 pub proof fn nothing_counts_twice(room: Room, scenario: Scenario, device: Int, node: Int) {
