@@ -33,6 +33,7 @@ pub fn scenarios(room: Room) -> List<Scenario> {
   }
 
   for id, device in room.devices {
+    // Every node is listed, and so are the supplies of the devices before this one.
     invariant every scenario: Scenario {
       scenarios.has(scenario) == is_among_first(room, room.nodes.size, id, scenario)
     }

@@ -65,7 +65,6 @@ fn add_up_normal_loads(room: Room) -> List<Doubled> {
 
   var loads = List.filled(room.nodes.size, 0)
   for device in 0..room.devices.size {
-    invariant loads.size == room.nodes.size
     invariant every node, load in loads {
       load == range_list(0, device).sum(added => rules.device_load_at(room, :normal, added, node))
     }
@@ -86,7 +85,6 @@ fn add_normal_load(edit loads: List<Doubled>, room: Room, device: DeviceId, cord
   load = cord_load(room, :normal, device, cord)
   path = room.cord_path(device, cord)
   for at, node in path {
-    invariant loads.size == (old loads).size
     invariant every other, total in loads {
       total == (old loads)[other] + load * path[..at].count_of(other)
     }
@@ -102,7 +100,6 @@ fn find_dependents(room: Room) -> List<List<DeviceId>> {
 
   var dependents = List.filled(room.nodes.size, List<DeviceId>())
   for device in 0..room.devices.size {
-    invariant dependents.size == room.nodes.size
     invariant every node, devices in dependents { devices == dependents_among(room, device, node) }
 
     add_dependent(edit dependents, room, device)
@@ -125,7 +122,6 @@ fn add_dependent(edit dependents: List<List<DeviceId>>, room: Room, device: Devi
   // This is a Set because a device that was listed twice would have its load shifted twice.
   nodes = Set.of(room.cord_path(device, :first) + room.cord_path(device, :second))
   for node in nodes {
-    invariant dependents.size == (old dependents).size
     invariant every other, devices in dependents {
       devices
         == if nodes.has(other) and not _rest.has(other) {

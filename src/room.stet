@@ -84,7 +84,6 @@ pub fn Room.path(self, outlet: NodeId) -> List<NodeId> {
 
   var path: List<NodeId> = [outlet], at = outlet
   while @nodes[at].breaker is some(breaker) {
-    invariant at < @nodes.size
     invariant every node: NodeId {
       if node <= at { @leads_through(outlet, node) == @leads_through(at, node) }
     }

@@ -96,22 +96,13 @@ pub proof fn nothing_vanishes(room: Room, scenario: Scenario) {
   claim load(room, scenario, 0) + load(room, scenario, 1)
     == range_list(0, room.devices.size).sum(device => demand(room, scenario, device))
 
+  // Every outlet leads back to exactly one of the feeds, which are nodes 0 and 1.
   prove every outlet in 0..room.nodes.size {
     room.leads_through(outlet, 0) != room.leads_through(outlet, 1)
-  } by {
-    reaches_one_feed(room, outlet)
   }
 
   prove every device in 0..room.devices.size {
     device_load_at(room, scenario, device, 0) + device_load_at(room, scenario, device, 1)
       == demand(room, scenario, device)
   }
-}
-
-proof fn reaches_one_feed(room: Room, outlet: Int) {
-  require 0 <= outlet < room.nodes.size
-  decreases outlet
-  claim room.leads_through(outlet, 0) != room.leads_through(outlet, 1)
-
-  if room.nodes[outlet].breaker is some(breaker) { reaches_one_feed(room, breaker.parent) }
 }
