@@ -18,3 +18,17 @@
 4. Rounding never hides an overload.
 5. Every overload and blackout in the report is real, to the milliamp, and a layout with none passes.
 6. A file with a mistake in it gets no verdict. No line is skipped or guessed at.
+
+## Other rules
+- A breaker that's overloaded in normal running is listed again only under failures that add to its
+  load.
+- Loads round up and limits round down before they're compared, so 500.5 mA is over a limit of
+  500.8 mA.
+- The report takes normal running first, then feeds and breakers, then power supplies, in the file's
+  order. If several give a breaker's worst load, the table names the first.
+- A feed has no rating. To limit one, put a main breaker below it. A device can't plug straight into
+  a feed.
+- A rack has no line of its own: it's the breakers that its devices plug into.
+- A room with no devices passes. A draw or a rating may be 0.
+- Only a file's first mistake is reported.
+- A rating, or the total of all draws, can be at most 2^62 - 1 mA, so that sums fit in 64 bits.
