@@ -30,5 +30,7 @@
   a feed.
 - A rack has no line of its own: it's the breakers that its devices plug into.
 - A room with no devices passes. A draw or a rating may be 0.
+- Lines end with LF or CR LF. Any other line break inside a line, such as a lone CR or U+2028, is a
+  mistake, even in a comment.
 - Only a file's first mistake is reported.
 - A rating, or the total of all draws, can be at most 2^62 - 1 mA, so that sums fit in 64 bits.

@@ -11,6 +11,7 @@ pub table Statement | form: Str {
 
 pub type Problem =
   | not_utf8
+  | stray_line_break
   | unknown_statement(Text)
   | malformed(Statement)
   | repeated(Statement)
@@ -39,6 +40,12 @@ pub fn parse(file: [u8]) -> Room {
 
 fn without_byte_order_mark(file: [u8]) -> [u8] { file.strip_prefix("\u{feff}") else file }
 
+// An editor may start a new line at any of these, so what follows one mustn't pass for the rest of
+// a comment. A device could be lost that way.
+fn is_line_break(char: Char) -> Bool {
+  char is '\r' | '\u{b}' | '\u{c}' | '\u{85}' | '\u{2028}' | '\u{2029}'
+}
+
 // A comment starts with a word that begins with #, so that "pdu#2" is a whole name and not "pdu".
 fn words_before_comment(line: Str) -> List<Str> {
   var words = line.words().list()
@@ -59,6 +66,7 @@ type Named = node(NodeId) | device
 
 fn Draft.add_line(edit self, line: [u8]) {
   text = line.utf8() else fail Problem.not_utf8
+  if text.trim().chars.any(is_line_break) { fail Problem.stray_line_break }
   match words_before_comment(text) {
     [] => {}
     ["continuous", percent] => @set_continuous(percent)
@@ -142,6 +150,7 @@ pub fn Mistake.message(self) -> Text {
 fn Problem.message(self) -> Text {
   match self {
     :not_utf8 => "this isn't UTF-8 text"
+    :stray_line_break => "there's a line break here other than LF or CR LF"
     :unknown_statement(word) => "expected continuous, feeds, breaker or device, but found `{word}`"
     :malformed(statement) => "expected `{statement.form}`"
     :repeated(statement) => "there's already a `{statement.name}` line"

@@ -34,6 +34,17 @@ test "a byte-order mark, CR LF and tabs make no difference" {
   expect parse("\u{feff}" + start.replace("\n", "\r\n").replace(" ", "\t")) == parse(start)
 }
 
+test "a comment can't swallow a device that an editor shows on the next line" {
+  line_break = each("\r", "\u{b}", "\u{c}", "\u{85}", "\u{2028}", "\u{2029}")
+  before = each("# Rack 2", "device web 1A on a a # new", "# Rack 2\u{a0}")
+  expect complaint("{start}{before}{line_break}device gpu 99A on a a\n")
+    == "line 4: there's a line break here other than LF or CR LF"
+}
+
+test "a stray CR or a page break makes no difference at either end of a line" {
+  expect parse(start.replace("\n", each("\r\r\n", "\n\r", "\n\u{c}"))) == parse(start)
+}
+
 test "a wrong line is refused, with its number" {
   not_current = "isn't a current such as 16A, 1.25A or 1250mA, "
     + "in whole milliamps from 0 to 4611686018427387903"
