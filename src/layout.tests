@@ -1,3 +1,5 @@
+import ./samples { Sample }
+
 const start = "continuous 80%\nfeeds A B\nbreaker a 20A from A\n"
 
 fn complaint(file: [u8]) -> Text {
@@ -89,4 +91,53 @@ test "draws that are too large to add up are refused" {
   expect complaint(file) == "accepted"
   expect complaint(file + "device t 1mA on a")
     == "line 5: the draws add up to more than 4611686018427387903mA"
+}
+
+test "the room has every breaker and device of its file, with its figures and wiring" (
+  sample: Sample,
+  has_mark: Bool,
+  has_last_line_feed: Bool,
+) {
+  described = samples.describe(sample)
+  mark = if has_mark { "\u{feff}" } else { "" }
+  ending = if has_last_line_feed { "\n" } else { "" }
+  expect parse("{mark}{described.file()}{ending}") == described.room
+}
+
+// Each of these is wrong wherever it stands in a sample.
+table Slip      | line: Str {
+  misspelled    | "devise new 1A on pdu pdu"
+  capitalized   | "Device new 1A on pdu pdu"
+  no_outlet     | "device new 1A on"
+  third_cord    | "device new 1A on pdu pdu pdu"
+  wrong_word    | "device new 1A from pdu"
+  no_unit       | "device new 1 on pdu pdu"
+  too_fine      | "device new 0.0005A on pdu pdu"
+  unknown_cord  | "device new 1A on pdu nowhere"
+  into_feed     | "device new 1A on A"
+  extra_word    | "breaker new 1A from A B"
+  negative      | "breaker new -1A from A"
+  own_parent    | "breaker new 1A from new"
+  feed_name     | "breaker B 1A from A"
+  third_feed    | "feeds C D E"
+  no_percent    | "continuous 80"
+  hidden_device | "# note\rdevice new 1A on pdu pdu"
+}
+
+test "a wrong line is refused wherever it is" (sample: Sample, position: u8) {
+  lines = samples.describe(sample).lines
+  at = Int(position) % (lines.size + 1)
+  for slip in Slip.all {
+    var spoiled = copy lines
+    spoiled.insert(at, slip.line)
+    expect complaint(spoiled.join("\n")).starts_with("line {at + 1}: ")
+  }
+}
+
+test "no statement can be given twice" (sample: Sample) {
+  described = samples.describe(sample)
+  for line in described.lines {
+    if line.is_blank() or line.trim().starts_with("#") { continue }
+    expect complaint("{described.file()}\n{line}").starts_with("line {described.lines.size + 1}: ")
+  }
 }

@@ -1,0 +1,118 @@
+// Makes up rooms for the tests, each with a file that describes it. The room is built directly, and
+// nothing here calls the code that reads or writes a figure.
+import ./current { Percent }
+import ./room { Breaker, Cords, Device, Node, NodeId, Room, feed_count }
+
+// With small figures, loads often land on a limit or just beside it.
+type Small = Int where 0 <= it <= 60
+type Figure = small(Small) | whole_amps(Small) | large(u32)
+
+// A u8 picks one of the nodes above the line.
+type Entry = breaker(Figure, u8) | single(Figure, u8) | dual(Figure, u8, u8) | nothing
+
+// Names that a careless reader could confuse with each other, with a keyword or with a figure.
+table Stem | word: Str {
+  lower    | "pdu"
+  upper    | "PDU"
+  hashed   | "pdu#"
+  accented | "pdü"
+  on       | "on"
+  keyword  | "device"
+  figure   | "1A"
+}
+
+table Style | indent: Str | gap: Str | ending: Str {
+  plain     | ""          | " "      | ""
+  spacious  | "  "        | "   "    | " "
+  tabbed    | "\t"        | "\t"     | "\r"
+  noted     | ""          | " "      | " # device spare 1A on A B"
+  tagged    | ""          | " "      | "\t#pdu"
+}
+
+data Line { entry: Entry, stem: Stem, style: Style, is_in_amps: Bool }
+
+pub data Sample { continuous: Percent, continuous_at: u8, lines: List<Line> }
+
+// `lines` have no line feeds.
+pub data Described { room: Room, lines: List<Text> }
+
+pub fn Described.file(self) -> Text { @lines.join("\n") }
+
+pub fn describe(sample: Sample) -> Described {
+  var nodes: List<Node> = [Node { name: "A" }, Node { name: "B" }], devices = List<Device>()
+  var lines: List<Text> = ["feeds A B"], names = Set<Text>()
+  for line in sample.lines {
+    name = if names.has(line.stem.word) {
+      "{line.stem.word}{names.size}"
+    } else {
+      "{line.stem.word}"
+    }
+
+    names.add(name)
+    var words = List<Text>()
+    if line.entry is :breaker(figure, pick) {
+      breaker = Breaker { rating: figure.milliamps(), parent: Int(pick) % nodes.size }
+      words = ["breaker", name, line.spell(breaker.rating), "from", nodes[breaker.parent].name]
+      nodes.push(Node { name, breaker })
+    } else if plug_in(name, line.entry, nodes.size) is some(device) {
+      words = ["device", name, line.spell(device.draw), "on"]
+      for outlet in outlets(device) { words.push(nodes[outlet].name) }
+      devices.push(device)
+    }
+
+    lines.push("{line.style.indent}{words.join(line.style.gap)}{line.style.ending}")
+  }
+
+  hundredths = sample.continuous.units
+  lines.insert(
+    Int(sample.continuous_at) % (lines.size + 1),
+    "continuous {hundredths / 100}.{(hundredths % 100).zero_pad(2)}%",
+  )
+  Described { room: Room { continuous: sample.continuous, nodes, devices }, lines }
+}
+
+// Returns none if the entry isn't a device, or there's no breaker to plug it into yet.
+fn plug_in(name: Str, entry: Entry, node_count: Int) -> Device? {
+  if node_count <= feed_count { return none }
+  match entry {
+    :single(figure, only) => Device {
+      name,
+      draw: figure.milliamps(),
+      cords: :single(pick_breaker(only, node_count)),
+    }
+    :dual(figure, first, second) => {
+      cords: Cords = :dual(pick_breaker(first, node_count), pick_breaker(second, node_count))
+      Device { name, draw: figure.milliamps(), cords }
+    }
+    :breaker(_, _) | :nothing => none
+  }
+}
+
+fn pick_breaker(pick: u8, node_count: Int) -> NodeId {
+  feed_count + Int(pick) % (node_count - feed_count)
+}
+
+pub fn outlets(device: Device) -> List<NodeId> {
+  match device.cords {
+    :single(only) => [only]
+    :dual(first, second) => [first, second]
+  }
+}
+
+fn Figure.milliamps(self) -> Int {
+  match self {
+    :small(milliamps) => milliamps
+    :whole_amps(amps) => 1000 * amps
+    :large(milliamps) => milliamps
+  }
+}
+
+fn Line.spell(self, milliamps: Int) -> Text {
+  if not @is_in_amps { return "{milliamps}mA" }
+  if milliamps % 1000 == 0 { "{milliamps / 1000}A" } else { "{in_amps(milliamps)}A" }
+}
+
+pub fn in_amps(milliamps: Int) -> Text {
+  sign = if milliamps < 0 { "-" } else { "" }
+  "{sign}{milliamps.abs() / 1000}.{(milliamps.abs() % 1000).zero_pad(3)}"
+}
