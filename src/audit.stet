@@ -88,6 +88,21 @@ spec fn is_accurate(room: Room, finding: Finding) -> Bool {
   overloads_are_real and none_is_missed and dark_is_exact
 }
 
+// Says that a peak's load is the one that its scenario really gives.
+spec fn is_reached(room: Room, node: Int, peak: Peak) -> Bool {
+  rules.can_happen(room, peak.scenario) and peak.load == rules.milliamps(room, peak.scenario, node)
+}
+
+// Says that every node has its true normal load, and its true worst one.
+pub spec fn Audit.has_loads_of(self, room: Room) -> Bool {
+  @normal_loads.size == room.nodes.size
+    and @peaks.size == room.nodes.size
+    and (every node, load in @normal_loads { load == rules.milliamps(room, :normal, node) })
+    and every node, peak in @peaks {
+      is_reached(room, node, peak) and rules.is_worst_case(room, peak.scenario, node)
+    }
+}
+
 pub fn run(room: Room) -> Audit {
   // A layout passes exactly when it survives normal running and every single failure.
   claim result.passes() == every scenario: Scenario {
@@ -103,6 +118,8 @@ pub fn run(room: Room) -> Audit {
       any finding in result.findings { finding.scenario == scenario }
     }
   }
+
+  claim result.has_loads_of(room)
 
   // Nobody approves a room in which an unrounded load could exceed an unrounded limit.
   claim if result.passes() {
@@ -131,6 +148,15 @@ pub fn run(room: Room) -> Audit {
       if must_report(room, tried) {
         any finding in findings { finding.scenario == tried }
       }
+    }
+
+    invariant peaks.size == room.nodes.size
+    invariant every node, peak in peaks {
+      is_reached(room, node, peak) and peak.load >= rules.milliamps(room, :normal, node)
+    }
+
+    invariant every tried in to_try[..at] {
+      every node, peak in peaks { rules.milliamps(room, tried, node) <= peak.load }
     }
 
     readings = raised_loads(network, scenario)
@@ -203,6 +229,18 @@ fn raised_loads(network: Network, scenario: Scenario) -> List<Reading> {
 }
 
 fn raise_peaks(edit peaks: List<Peak>, scenario: Scenario, readings: [Reading]) {
+  claim peaks.size == (old peaks).size
+  claim every reading in readings {
+    reading.node < peaks.size and reading.load <= peaks[reading.node].load
+  }
+
+  claim every node, peak in peaks {
+    peak == (old peaks)[node]
+      or (peak.load > (old peaks)[node].load
+        and peak.scenario == scenario
+        and any reading in readings { reading.node == node and reading.load == peak.load })
+  }
+
   for reading in readings {
     if reading.load > peaks[reading.node].load {
       peaks[reading.node] = Peak { load: reading.load, scenario }

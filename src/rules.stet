@@ -69,6 +69,16 @@ pub spec fn milliamps(room: Room, scenario: Scenario, node: Int) -> Int {
   load(room, scenario, node).ceil_div(2)
 }
 
+// Says that no single failure, and not normal running either, puts more on a node than `worst`
+// does.
+pub spec fn is_worst_case(room: Room, worst: Scenario, node: Int) -> Bool {
+  can_happen(room, worst) and every scenario: Scenario {
+    if can_happen(room, scenario) {
+      milliamps(room, scenario, node) <= milliamps(room, worst, node)
+    }
+  }
+}
+
 // A percentage's units are ten-thousandths of the whole.
 pub spec fn is_overloaded(room: Room, scenario: Scenario, node: Int) -> Bool {
   room.nodes.get(node) is some(found)
