@@ -28,7 +28,11 @@ pub fn parse_percent(text: Str) -> Percent? {
 }
 
 // Writes 1250 as "1.250 A".
-pub fn format(milliamps: Int) -> Text { "{Amps.units(milliamps)} A" }
+pub fn format(milliamps: Int) -> Text {
+  claim result.bytes == fixed_point_text(milliamps, 3) + " A"
+
+  "{Amps.units(milliamps)} A"
+}
 
 // Rounds down, so that a breaker is never allowed more than its share.
 pub fn derate(rating: Milliamps, percent: Percent) -> Milliamps {

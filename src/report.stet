@@ -4,8 +4,11 @@ import ./audit { Audit, Finding, Reading }
 import ./current
 import ./flow { Scenario }
 import ./room { NodeId, Room, feed_count }
+import ./wording
 
 pub fn render(room: Room, audited: Audit) -> Text {
+  proved require audited.has_loads_of(room)
+
   percent = room.continuous.text().without_trailing_zeros()
   var report = "{(room.nodes.size - feed_count).with_noun("breaker")} "
     + "and {room.devices.size.with_noun("device")}. "
@@ -17,14 +20,29 @@ pub fn render(room: Room, audited: Audit) -> Text {
 }
 
 fn load_table(room: Room, audited: Audit) -> Text {
+  proved require audited.has_loads_of(room)
+
+  unicode.format_table(load_rows(room, audited), [:left, :right, :right, :right, :right, :right])
+}
+
+fn load_rows(room: Room, audited: Audit) -> List<List<Text>> {
+  proved require audited.has_loads_of(room)
+  claim result.size == 1 + room.nodes.size
+  claim every node, peak in audited.peaks {
+    wording.is_row(room, node, peak.scenario, result[1 + node])
+  }
+
   var rows: List<List<Text>> = [
     ["Name", "Rating", "Limit", "Normal", "Worst", "Headroom", "Worst case"],
   ]
   for node in 0..room.nodes.size { rows.push(load_row(room, audited, node)) }
-  unicode.format_table(rows, [:left, :right, :right, :right, :right, :right])
+  rows
 }
 
 fn load_row(room: Room, audited: Audit, node: NodeId) -> List<Text> {
+  proved require audited.has_loads_of(room) and node < room.nodes.size
+  claim wording.is_row(room, node, audited.peaks[node].scenario, result)
+
   peak = audited.peaks[node]
   [
     room.nodes[node].name,
@@ -40,6 +58,8 @@ fn load_row(room: Room, audited: Audit, node: NodeId) -> List<Text> {
 fn format_or_dash(milliamps: Int?) -> Text { milliamps.map(current.format) else "-" }
 
 fn describe_scenario(room: Room, scenario: Scenario) -> Text {
+  claim result.bytes == wording.cause(room, scenario)
+
   match scenario {
     :normal => "Normal running"
     :node_fails(id) => {

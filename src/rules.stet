@@ -1,7 +1,7 @@
 // The spec's rules, stated in the slow and obvious way. None of this runs: the claims in flow and
 // audit say that their answers agree with it.
 import ./flow { Scenario }
-import ./room { Cord, Room }
+import ./room { Breaker, Cord, Device, NodeId, Room }
 
 // Any feed, any breaker and any power supply in the room can fail.
 pub spec fn can_happen(room: Room, scenario: Scenario) -> Bool {
@@ -86,6 +86,21 @@ pub spec fn is_overloaded(room: Room, scenario: Scenario, node: Int) -> Bool {
     and milliamps(room, scenario, node) * 10_000 > breaker.rating * room.continuous.units
 }
 
+// A feed has no limit, and gets 0 here.
+pub spec fn limit(room: Room, node: Int) -> Int {
+  (room.nodes.get(node)?.breaker?.rating else 0) * room.continuous.units / 10_000
+}
+
+pub spec fn headroom(room: Room, scenario: Scenario, node: Int) -> Int {
+  limit(room, node) - milliamps(room, scenario, node)
+}
+
+pub spec fn is_ever_overloaded(room: Room, node: Int) -> Bool {
+  any scenario: Scenario {
+    can_happen(room, scenario) and is_overloaded(room, scenario, node)
+  }
+}
+
 pub spec fn survives(room: Room, scenario: Scenario) -> Bool {
   (every node in 0..room.nodes.size { not is_overloaded(room, scenario, node) })
     and every device in 0..room.devices.size { is_powered(room, scenario, device) }
@@ -114,5 +129,53 @@ pub proof fn nothing_vanishes(room: Room, scenario: Scenario) {
   prove every device in 0..room.devices.size {
     device_load_at(room, scenario, device, 0) + device_load_at(room, scenario, device, 1)
       == demand(room, scenario, device)
+  }
+}
+
+// A breaker's headroom is negative exactly when something overloads it, and it's never more than
+// the unrounded limit less any unrounded load.
+pub proof fn headroom_is_real(room: Room, worst: Scenario, node: NodeId, breaker: Breaker) {
+  require node < room.nodes.size and room.nodes[node].breaker == breaker
+  require is_worst_case(room, worst, node)
+  claim (headroom(room, worst, node) < 0) == is_ever_overloaded(room, node)
+  claim every scenario: Scenario {
+    if can_happen(room, scenario) {
+      (load(room, scenario, node) + 2 * headroom(room, worst, node)) * 10_000
+        <= 2 * breaker.rating * room.continuous.units
+    }
+  }
+}
+
+// A new device that draws no more than a breaker's headroom never overloads it, however it's wired.
+pub proof fn headroom_is_safe_to_use(
+  room: Room,
+  worst: Scenario,
+  node: NodeId,
+  added: Device,
+  larger: Room,
+) {
+  require larger.continuous == room.continuous and larger.nodes == room.nodes
+  require larger.devices == room.devices + [added]
+  require is_worst_case(room, worst, node) and added.draw <= headroom(room, worst, node)
+  claim not is_ever_overloaded(larger, node)
+
+  prove every outlet in 0..room.nodes.size {
+    every above: Int {
+      larger.leads_through(outlet, above) == room.leads_through(outlet, above)
+    }
+  }
+
+  prove every scenario: Scenario {
+    if can_happen(larger, scenario) { load(larger, scenario, node) <= 2 * limit(room, node) }
+  } by {
+    // To the devices that were there already, the new one's supply failing is normal running.
+    before: Scenario = if can_happen(room, scenario) { scenario } else { :normal }
+    prove every device in 0..room.devices.size {
+      device_load_at(larger, scenario, device, node) == device_load_at(room, before, device, node)
+    }
+
+    prove device_load_at(larger, scenario, room.devices.size, node) <= 2 * added.draw
+    prove load(larger, scenario, node) <= load(room, before, node) + 2 * added.draw
+    prove milliamps(room, before, node) <= milliamps(room, worst, node)
   }
 }
