@@ -19,15 +19,70 @@ pub data Audit { normal_loads: List<Int>, peaks: List<Peak>, findings: List<Find
 
 pub fn Audit.passes(self) -> Bool { @findings.is_empty() }
 
+// Counts a breaker once, however many scenarios overload it.
+pub fn Audit.count_overloaded(self, room: Room) -> Int {
+  proved require @has_findings_of(room)
+  claim result == range_list(0, room.nodes.size).count(node => rules.is_ever_overloaded(room, node))
+
+  listed = @findings.flat_map(finding => finding.overloads.map(overload => overload.node))
+  prove every node in listed {
+    0 <= node < room.nodes.size and rules.is_ever_overloaded(room, node)
+  }
+
+  prove every scenario: Scenario {
+    every node in 0..room.nodes.size {
+      if rules.can_happen(room, scenario) and must_list(room, scenario, node) { listed.has(node) }
+    }
+  }
+
+  prove every node in 0..room.nodes.size {
+    if rules.is_ever_overloaded(room, node) { listed.has(node) }
+  } by {
+    // An overload that a failure doesn't raise is listed under normal running.
+    prove if must_list(room, :normal, node) { listed.has(node) }
+  }
+
+  count_distinct(listed, room.nodes.size)
+}
+
+// Counts a device once, however many failures leave it dark.
+pub fn Audit.count_dark(self, room: Room) -> Int {
+  proved require @has_findings_of(room)
+  claim result == range_list(0, room.devices.size).count(device => rules.is_ever_dark(room, device))
+
+  listed = @findings.flat_map(finding => finding.dark)
+  prove every device in 0..room.devices.size {
+    listed.has(device) == rules.is_ever_dark(room, device)
+  }
+
+  count_distinct(listed, room.devices.size)
+}
+
+fn count_distinct(ids: [Size], id_count: Size) -> Int {
+  claim result == range_list(0, id_count).count(id => ids.has(id))
+
+  var is_listed = List.filled(id_count, false)
+  for at, id in ids {
+    invariant every other, mark in is_listed { mark == ids[..at].has(other) }
+
+    is_listed[id] = true
+  }
+
+  is_listed.count(mark => mark)
+}
+
 // Lists normal running, and then the failure of each feed, breaker and power supply.
 pub fn scenarios(room: Room) -> List<Scenario> {
   claim every scenario: Scenario { result.has(scenario) == rules.can_happen(room, scenario) }
+  claim result.count(scenario => scenario != :normal) == rules.failure_count(room)
 
   var scenarios: List<Scenario> = [:normal]
   for node in 0..room.nodes.size {
     invariant every scenario: Scenario {
       scenarios.has(scenario) == is_among_first(room, node, 0, scenario)
     }
+
+    invariant scenarios.count(scenario => scenario != :normal) == node
 
     scenarios.push(:node_fails(node))
   }
@@ -37,6 +92,9 @@ pub fn scenarios(room: Room) -> List<Scenario> {
     invariant every scenario: Scenario {
       scenarios.has(scenario) == is_among_first(room, room.nodes.size, id, scenario)
     }
+
+    invariant scenarios.count(scenario => scenario != :normal)
+      == room.nodes.size + id + room.devices[..id].count(listed => listed.cords is :dual(_, _))
 
     scenarios.push(:supply_fails(id, :first))
     if device.cords is :dual(_, _) { scenarios.push(:supply_fails(id, :second)) }
@@ -67,7 +125,7 @@ spec fn must_report(room: Room, scenario: Scenario) -> Bool {
 }
 
 // Says that a finding has all that goes wrong in its scenario, and nothing else.
-spec fn is_accurate(room: Room, finding: Finding) -> Bool {
+pub spec fn is_accurate(room: Room, finding: Finding) -> Bool {
   scenario = finding.scenario
   overloads_are_real = every overload in finding.overloads {
     must_list(room, scenario, overload.node)
@@ -88,6 +146,21 @@ spec fn is_accurate(room: Room, finding: Finding) -> Bool {
   overloads_are_real and none_is_missed and dark_is_exact
 }
 
+// Says that every finding is true, and that none is missing.
+spec fn Audit.has_findings_of(self, room: Room) -> Bool {
+  are_true = every finding in @findings {
+    rules.can_happen(room, finding.scenario)
+      and must_report(room, finding.scenario)
+      and is_accurate(room, finding)
+  }
+
+  are_true and every scenario: Scenario {
+    if rules.can_happen(room, scenario) and must_report(room, scenario) {
+      any finding in @findings { finding.scenario == scenario }
+    }
+  }
+}
+
 // Says that a peak's load is the one that its scenario really gives.
 spec fn is_reached(room: Room, node: Int, peak: Peak) -> Bool {
   rules.can_happen(room, peak.scenario) and peak.load == rules.milliamps(room, peak.scenario, node)
@@ -103,22 +176,14 @@ pub spec fn Audit.has_loads_of(self, room: Room) -> Bool {
     }
 }
 
+pub spec fn Audit.is_true_of(self, room: Room) -> Bool {
+  @passes() == rules.passes(room) and @has_findings_of(room) and @has_loads_of(room)
+}
+
 pub fn run(room: Room) -> Audit {
   // A layout passes exactly when it survives normal running and every single failure.
-  claim result.passes() == every scenario: Scenario {
-    if rules.can_happen(room, scenario) { rules.survives(room, scenario) }
-  }
-
-  claim every finding in result.findings {
-    rules.can_happen(room, finding.scenario) and is_accurate(room, finding)
-  }
-
-  claim every scenario: Scenario {
-    if rules.can_happen(room, scenario) and must_report(room, scenario) {
-      any finding in result.findings { finding.scenario == scenario }
-    }
-  }
-
+  claim result.passes() == rules.passes(room)
+  claim result.has_findings_of(room)
   claim result.has_loads_of(room)
 
   // Nobody approves a room in which an unrounded load could exceed an unrounded limit.

@@ -6,28 +6,37 @@ import ./flow { Scenario }
 import ./room { NodeId, Room, feed_count }
 import ./wording
 
+const alignments: List<unicode.Align> = [:left, :right, :right, :right, :right, :right]
+
 pub fn render(room: Room, audited: Audit) -> Text {
-  proved require audited.has_loads_of(room)
+  proved require audited.is_true_of(room)
+  claim result.bytes
+    == wording.summary(room, room.continuous.text().without_trailing_zeros())
+      + unicode.format_table(load_rows(room, audited), alignments).bytes
+      + wording.sections(room, audited.findings)
+      + "\n"
+      + wording.verdict(room)
+      + "\n"
 
   percent = room.continuous.text().without_trailing_zeros()
   var report = "{(room.nodes.size - feed_count).with_noun("breaker")} "
     + "and {room.devices.size.with_noun("device")}. "
     + "A breaker's limit is {percent}% of its rating.\n\n"
-  report += load_table(room, audited)
-  for finding in audited.findings { report += "\n{describe_finding(room, finding)}" }
+  report += unicode.format_table(load_rows(room, audited), alignments)
+  spec above = report.bytes
+  for at, finding in audited.findings {
+    invariant report.bytes == above + wording.sections(room, audited.findings[..at])
+
+    report += "\n{describe_finding(room, finding)}"
+  }
+
   report += "\n{verdict(room, audited)}\n"
   report
 }
 
-fn load_table(room: Room, audited: Audit) -> Text {
-  proved require audited.has_loads_of(room)
-
-  unicode.format_table(load_rows(room, audited), [:left, :right, :right, :right, :right, :right])
-}
-
 fn load_rows(room: Room, audited: Audit) -> List<List<Text>> {
   proved require audited.has_loads_of(room)
-  claim result.size == 1 + room.nodes.size
+  claim result.size == 1 + room.nodes.size and wording.is_header(result[0])
   claim every node, peak in audited.peaks {
     wording.is_row(room, node, peak.scenario, result[1 + node])
   }
@@ -71,9 +80,28 @@ fn describe_scenario(room: Room, scenario: Scenario) -> Text {
 }
 
 fn describe_finding(room: Room, finding: Finding) -> Text {
+  proved require audit.is_accurate(room, finding)
+  claim result.bytes == wording.section(room, finding)
+
   var text = "{describe_scenario(room, finding.scenario)}:\n"
-  for overload in finding.overloads { text += "  OVERLOAD  {describe_overload(room, overload)}\n" }
-  for device in finding.dark { text += "  DARK      {room.devices[device].name}\n" }
+  spec heading = text.bytes
+  for at, overload in finding.overloads {
+    invariant text.bytes
+      == heading + finding.overloads[..at].flat_map(
+        listed => wording.overload_line(room, finding.scenario, listed.node)
+      )
+
+    text += "  OVERLOAD  {describe_overload(room, overload)}\n"
+  }
+
+  spec above = text.bytes
+  for at, device in finding.dark {
+    invariant text.bytes
+      == above + finding.dark[..at].flat_map(listed => wording.dark_line(room, listed))
+
+    text += "  DARK      {room.devices[device].name}\n"
+  }
+
   text
 }
 
@@ -84,15 +112,15 @@ fn describe_overload(room: Room, overload: Reading) -> Text {
 }
 
 fn verdict(room: Room, audited: Audit) -> Text {
+  proved require audited.is_true_of(room)
+  claim result.bytes == wording.verdict(room)
+
   failures = audit.scenarios(room).count(scenario => scenario != :normal)
   scope = "in normal running and {failures.with_noun("single failure")}"
   if audited.passes() {
     return "PASS: no overloaded breakers and no dark devices, {scope}."
   }
 
-  breakers =
-    Set.of(audited.findings.flat_map(finding => finding.overloads.map(overload => overload.node)))
-  devices = Set.of(audited.findings.flat_map(finding => finding.dark))
-  "FAIL: {breakers.size.with_noun("overloaded breaker")} "
-    + "and {devices.size.with_noun("dark device")}, {scope}."
+  "FAIL: {audited.count_overloaded(room).with_noun("overloaded breaker")} "
+    + "and {audited.count_dark(room).with_noun("dark device")}, {scope}."
 }

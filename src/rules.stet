@@ -12,6 +12,10 @@ pub spec fn can_happen(room: Room, scenario: Scenario) -> Bool {
   }
 }
 
+pub spec fn failure_count(room: Room) -> Int {
+  room.nodes.size + room.devices.size + room.devices.count(device => device.cords is :dual(_, _))
+}
+
 pub spec fn has_cord(room: Room, device: Int, cord: Cord) -> Bool {
   room.devices.get(device) is some(found) and (cord == :first or found.cords is :dual(_, _))
 }
@@ -101,9 +105,21 @@ pub spec fn is_ever_overloaded(room: Room, node: Int) -> Bool {
   }
 }
 
+pub spec fn is_ever_dark(room: Room, device: Int) -> Bool {
+  any scenario: Scenario {
+    can_happen(room, scenario) and not is_powered(room, scenario, device)
+  }
+}
+
 pub spec fn survives(room: Room, scenario: Scenario) -> Bool {
   (every node in 0..room.nodes.size { not is_overloaded(room, scenario, node) })
     and every device in 0..room.devices.size { is_powered(room, scenario, device) }
+}
+
+pub spec fn passes(room: Room) -> Bool {
+  every scenario: Scenario {
+    if can_happen(room, scenario) { survives(room, scenario) }
+  }
 }
 
 // No node carries more of a device than it draws, and one that both cords lead back to carries

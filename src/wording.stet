@@ -1,5 +1,6 @@
 // What the report has to say, with each figure taken from the rules and not from the audit. None of
 // this runs: the claims in report say that its text agrees with it.
+import ./audit { Finding }
 import ./flow { Scenario }
 import ./room { Room, feed_count }
 import ./rules
@@ -14,6 +15,15 @@ spec fn device_name(room: Room, device: Int) -> [u8] {
   if room.devices.get(device) is some(found) { found.name.bytes } else { [] }
 }
 
+pub spec fn summary(room: Room, percent: [u8]) -> [u8] {
+  counted(room.nodes.size - feed_count, "breaker")
+    + " and "
+    + counted(room.devices.size, "device")
+    + ". A breaker's limit is "
+    + percent
+    + "% of its rating.\n\n"
+}
+
 pub spec fn cause(room: Room, scenario: Scenario) -> [u8] {
   match scenario {
     :normal => "Normal running"
@@ -22,6 +32,10 @@ pub spec fn cause(room: Room, scenario: Scenario) -> [u8] {
     :supply_fails(device, :first) => "Power supply 1 of " + device_name(room, device) + " fails"
     :supply_fails(device, :second) => "Power supply 2 of " + device_name(room, device) + " fails"
   }
+}
+
+pub spec fn is_header(row: [Text]) -> Bool {
+  row is ["Name", "Rating", "Limit", "Normal", "Worst", "Headroom", "Worst case"]
 }
 
 // Says that `row` is the table's row for a node whose worst case is `worst`.
@@ -42,4 +56,50 @@ pub spec fn is_row(room: Room, node: Int, worst: Scenario, row: [Text]) -> Bool 
     and worst_load.bytes == amps(rules.milliamps(room, worst, node))
     and worst_case.bytes == cause(room, worst)
     and rules.is_worst_case(room, worst, node)
+}
+
+pub spec fn overload_line(room: Room, scenario: Scenario, node: Int) -> [u8] {
+  load = rules.milliamps(room, scenario, node)
+  "  OVERLOAD  "
+    + node_name(room, node)
+    + " carries "
+    + amps(load)
+    + ", "
+    + amps(load - rules.limit(room, node))
+    + " over its limit\n"
+}
+
+pub spec fn dark_line(room: Room, device: Int) -> [u8] {
+  "  DARK      " + device_name(room, device) + "\n"
+}
+
+// A finding only chooses the lines. The audit's claims say that it chooses the right ones.
+pub spec fn section(room: Room, finding: Finding) -> [u8] {
+  cause(room, finding.scenario)
+    + ":\n"
+    + finding.overloads.flat_map(overload => overload_line(room, finding.scenario, overload.node))
+    + finding.dark.flat_map(device => dark_line(room, device))
+}
+
+pub spec fn sections(room: Room, findings: [Finding]) -> [u8] {
+  findings.flat_map(finding => "\n".bytes + section(room, finding))
+}
+
+spec fn counted(count: Int, noun: [u8]) -> [u8] {
+  decimal_with_commas(count) + " " + noun + if count == 1 { "" } else { "s" }
+}
+
+pub spec fn verdict(room: Room) -> [u8] {
+  scope = ", in normal running and " + counted(rules.failure_count(room), "single failure") + "."
+  if rules.passes(room) {
+    return "PASS: no overloaded breakers and no dark devices" + scope
+  }
+
+  breakers = range_list(0, room.nodes.size).count(node => rules.is_ever_overloaded(room, node))
+  devices = range_list(0, room.devices.size).count(device => rules.is_ever_dark(room, device))
+  "FAIL: "
+    + counted(breakers, "overloaded breaker")
+    + " and "
+    + counted(devices, "dark device")
+    + scope
 }
