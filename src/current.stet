@@ -15,8 +15,24 @@ pub type Hundredths = Decimal(2)
 // The part of its rating that a breaker may carry continuously.
 pub type Percent = Hundredths where 0 < it <= 100
 
+// Says that a word is a number and a unit, which come to exactly this current.
+pub spec fn spells(word: [u8], milliamps: Int) -> Bool {
+  if word.strip_suffix("mA") is some(digits) { return parsed_int(digits) == milliamps }
+  word.strip_suffix("A")?.utf8() is some(number)
+    and number.size <= Size.max_items()
+    and Amps.read(number)?.units == milliamps
+}
+
+pub spec fn spells_percent(word: [u8], percent: Percent) -> Bool {
+  word.strip_suffix("%")?.utf8() is some(number)
+    and number.size <= Size.max_items()
+    and Hundredths.read(number)?.units == percent.units
+}
+
 // Reads "16A", "1.25A" or "1250mA". Anything finer than a milliamp is refused, and never rounded.
 pub fn parse(text: Str) -> Milliamps? {
+  claim every milliamps: Milliamps { (result == milliamps) == spells(text, milliamps) }
+
   if text.strip_suffix("mA") is some(digits) { return Milliamps.of(try digits.to_int()) }
   amps = try Amps.read(try text.strip_suffix("A"))
   Milliamps.of(amps.units)
@@ -24,6 +40,8 @@ pub fn parse(text: Str) -> Milliamps? {
 
 // Reads "80%" or "62.5%".
 pub fn parse_percent(text: Str) -> Percent? {
+  claim every percent: Percent { (result == percent) == spells_percent(text, percent) }
+
   Percent.of(try Hundredths.read(try text.strip_suffix("%")))
 }
 

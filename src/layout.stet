@@ -1,6 +1,7 @@
 // Reads the file that describes a room. README.md gives the format.
 import ./current { Milliamps, Percent }
 import ./room { Breaker, Cords, Device, Node, NodeId, Room }
+import ./syntax { Words }
 
 pub table Statement | form: Str {
   continuous        | "continuous PERCENT"
@@ -29,10 +30,28 @@ pub data Mistake { line: Int?, problem: Problem }
 
 // Fails at the first mistake, since a verdict on part of a room would be misleading.
 pub fn parse(file: [u8]) -> Room {
+  claim if succeeds { syntax.describes(file, result) }
+  claim if succeeds { result.nodes.all_distinct(node => node.name) }
+
+  // No comment hides a line.
+  claim if succeeds {
+    every line in syntax.lines(file) { syntax.is_one_line(line) }
+  }
+
+  spec lines = syntax.lines(file)
+  spec statements = lines.map(line => syntax.words(line))
   var draft = Draft {}, line_number = 0
   for line in without_byte_order_mark(file).split('\n') {
+    invariant 0 <= line_number <= lines.size and _rest.remaining() == lines[line_number..]
+    invariant draft.matches(statements[..line_number])
+    invariant every done in lines[..line_number] { syntax.is_one_line(done) }
+
+    spec before = draft
+    prove line == lines[line_number]
     line_number += 1
     draft.add_line(line) catch problem { fail Mistake { line: line_number, problem } }
+    prove statements[..line_number] == statements[..line_number - 1] + [syntax.words(line)]
+    proof still_matches(before, draft, statements[..line_number - 1], syntax.words(line))
   }
 
   draft.finish() catch problem { fail Mistake { line: none, problem } }
@@ -42,12 +61,20 @@ fn without_byte_order_mark(file: [u8]) -> [u8] { file.strip_prefix("\u{feff}") e
 
 // An editor may start a new line at any of these, so what follows one mustn't pass for the rest of
 // a comment. A device could be lost that way.
-fn is_line_break(char: Char) -> Bool {
-  char is '\r' | '\u{b}' | '\u{c}' | '\u{85}' | '\u{2028}' | '\u{2029}'
+fn has_line_break(line: Str) -> Bool {
+  claim result == not syntax.is_one_line(line)
+
+  for char in line.trim().chars {
+    if char is '\r' | '\u{b}' | '\u{c}' | '\u{85}' | '\u{2028}' | '\u{2029}' { return true }
+  }
+
+  false
 }
 
 // A comment starts with a word that begins with #, so that "pdu#2" is a whole name and not "pdu".
 fn words_before_comment(line: Str) -> List<Str> {
+  claim result == syntax.words(line)
+
   var words = line.words().list()
   if words.find_where(word => word.starts_with("#")) is some(comment) { words.truncate(comment) }
   words
@@ -61,12 +88,60 @@ type Draft {
   names: Map<Text, Named> = Map(),
   total_draw: Milliamps = 0,
 }
+  claim every id, node in @nodes { @names.get(node.name) == :node(id) }
+  claim every name, named in @names {
+    if named is :node(id) { syntax.names(@nodes, name, id) }
+  }
 
 type Named = node(NodeId) | device
 
+spec fn Draft.matches(self, statements: [Words]) -> Bool {
+  syntax.match_up(statements, @continuous, @nodes, @devices)
+}
+
+// Says that this is `before` with what one statement adds, and no other change.
+spec fn Draft.follows(self, before: Draft, statement: Words) -> Bool {
+  has_continuous = if syntax.begins(statement, "continuous") {
+    before.continuous is none
+      and @continuous is some(percent)
+      and syntax.states_continuous(statement, percent)
+  } else {
+    @continuous == before.continuous
+  }
+
+  has_nodes = if syntax.begins(statement, "feeds") {
+    before.nodes.is_empty() and @nodes.size == 2 and syntax.states_feeds(statement, @nodes)
+  } else if syntax.begins(statement, "breaker") {
+    @nodes.last() is some(node)
+      and @nodes == before.nodes + [node]
+      and syntax.states_breaker(statement, before.nodes, node)
+  } else {
+    @nodes == before.nodes
+  }
+
+  has_devices = if syntax.begins(statement, "device") {
+    @devices.last() is some(device)
+      and @devices == before.devices + [device]
+      and syntax.states_device(statement, @nodes, device)
+  } else {
+    @devices == before.devices
+  }
+
+  syntax.is_known(statement) and has_continuous and has_nodes and has_devices
+}
+
+proof fn still_matches(before: Draft, after: Draft, statements: [Words], statement: Words) {
+  require before.matches(statements) and after.follows(before, statement)
+  claim after.matches(statements + [statement])
+}
+
 fn Draft.add_line(edit self, line: [u8]) {
+  claim if succeeds {
+    syntax.is_one_line(line) and @follows(old self, syntax.words(line))
+  }
+
   text = line.utf8() else fail Problem.not_utf8
-  if text.trim().chars.any(is_line_break) { fail Problem.stray_line_break }
+  if has_line_break(text) { fail Problem.stray_line_break }
   match words_before_comment(text) {
     [] => {}
     ["continuous", percent] => @set_continuous(percent)
@@ -102,23 +177,24 @@ fn Draft.add_breaker(edit self, name: Str, rating: Str, parent: Str) {
 }
 
 fn Draft.add_node(edit self, take node: Node) {
-  @declare(node.name, :node(@nodes.size))
+  @check_name(node.name)
+  @names[node.name] = :node(@nodes.size)
   @nodes.push(node)
 }
 
 fn Draft.add_device(edit self, name: Str, draw: Str, cords: Cords) {
   device = Device { name, draw: milliamps(draw), cords }
-  @declare(name, :device)
+  @check_name(name)
+  @names[name] = :device
 
   // No load is ever above the total draw, so this keeps the audit's sums from overflowing.
   @total_draw = Milliamps.of(@total_draw + device.draw) else fail Problem.too_much_draw
   @devices.push(device)
 }
 
-fn Draft.declare(edit self, name: Str, named: Named) {
+fn Draft.check_name(self, name: Str) {
   if name.chars.any(char => char.is_unsafe_to_print()) { fail Problem.unprintable_name }
   if @names.has(name) { fail Problem.name_taken(name) }
-  @names[name] = named
 }
 
 fn Draft.source(self, name: Str) -> NodeId {

@@ -1,0 +1,117 @@
+// What it means for a file to describe a room. None of this runs: the claims in layout say that the
+// room it reads is the one that's described.
+import ./current { Percent }
+import ./room { Device, Node, Room, feed_count }
+
+pub type Words = List<List<u8>>
+
+pub spec fn lines(file: [u8]) -> List<List<u8>> {
+  (file.strip_prefix("\u{feff}") else file).parts('\n')
+}
+
+// Says that no editor would show more than one line of text here.
+pub spec fn is_one_line(line: [u8]) -> Bool {
+  is_utf8(line)
+    and every char in utf8_chars(line.trim()) { char is not 0x0b..=0x0d | 0x85 | 0x2028 | 0x2029 }
+}
+
+// A line's words, up to any comment.
+pub spec fn words(line: [u8]) -> Words {
+  all = line.word_list()
+  all[..all.find_where(word => word.starts_with("#")) else all.size]
+}
+
+pub spec fn begins(statement: Words, keyword: [u8]) -> Bool {
+  statement.size > 0 and statement[0] == keyword
+}
+
+pub spec fn of_kind(statements: [Words], keyword: [u8]) -> List<Words> {
+  statements.filter(statement => begins(statement, keyword))
+}
+
+pub spec fn is_known(statement: Words) -> Bool {
+  statement.is_empty()
+    or begins(statement, "continuous")
+    or begins(statement, "feeds")
+    or begins(statement, "breaker")
+    or begins(statement, "device")
+}
+
+pub spec fn names(nodes: [Node], word: [u8], id: Int) -> Bool {
+  0 <= id < nodes.size and nodes[id].name.bytes == word
+}
+
+pub spec fn states_continuous(statement: Words, continuous: Percent) -> Bool {
+  statement is [_, percent] and current.spells_percent(percent, continuous)
+}
+
+pub spec fn states_feeds(statement: Words, nodes: [Node]) -> Bool {
+  statement is [_, first, second] and names(nodes, first, 0) and names(nodes, second, 1)
+}
+
+pub spec fn states_breaker(statement: Words, nodes: [Node], node: Node) -> Bool {
+  [_, name, rating, link, parent] = statement else return false
+  breaker = node.breaker else return false
+  name == node.name.bytes
+    and current.spells(rating, breaker.rating)
+    and link == "from"
+    and names(nodes, parent, breaker.parent)
+}
+
+pub spec fn states_device(statement: Words, nodes: [Node], device: Device) -> Bool {
+  if statement.size < 5 { return false }
+  has_cords = match device.cords {
+    :single(only) => statement.size == 5 and names_breaker(nodes, statement[4], only)
+    :dual(first, second) => statement.size == 6
+      and names_breaker(nodes, statement[4], first)
+      and names_breaker(nodes, statement[5], second)
+  }
+
+  statement[1] == device.name.bytes
+    and current.spells(statement[2], device.draw)
+    and statement[3] == "on"
+    and has_cords
+}
+
+pub spec fn names_breaker(nodes: [Node], word: [u8], id: Int) -> Bool {
+  names(nodes, word, id) and nodes[id].breaker is not none
+}
+
+pub spec fn has_continuous(stated: [Words], continuous: Percent?) -> Bool {
+  if continuous is some(percent) {
+    stated.size == 1 and states_continuous(stated[0], percent)
+  } else {
+    stated.size == 0
+  }
+}
+
+pub spec fn has_nodes(feeds: [Words], breakers: [Words], nodes: [Node]) -> Bool {
+  if nodes.is_empty() { return feeds.is_empty() and breakers.is_empty() }
+  feeds.size == 1
+    and states_feeds(feeds[0], nodes)
+    and nodes.size == feed_count + breakers.size
+    and every at, statement in breakers { states_breaker(statement, nodes, nodes[feed_count + at]) }
+}
+
+pub spec fn has_devices(stated: [Words], nodes: [Node], devices: [Device]) -> Bool {
+  stated.size == devices.size
+    and every at, statement in stated { states_device(statement, nodes, devices[at]) }
+}
+
+// Says that the statements and the parts of a room match one for one, in order, with none left over
+// on either side.
+pub spec fn match_up(
+  statements: [Words],
+  continuous: Percent?,
+  nodes: [Node],
+  devices: [Device],
+) -> Bool {
+  (every statement in statements { is_known(statement) })
+    and has_continuous(of_kind(statements, "continuous"), continuous)
+    and has_nodes(of_kind(statements, "feeds"), of_kind(statements, "breaker"), nodes)
+    and has_devices(of_kind(statements, "device"), nodes, devices)
+}
+
+pub spec fn describes(file: [u8], room: Room) -> Bool {
+  match_up(lines(file).map(line => words(line)), room.continuous, room.nodes, room.devices)
+}
