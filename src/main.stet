@@ -5,6 +5,7 @@ import system
 import ./audit
 import ./layout
 import ./report
+import ./rules
 
 // Checks that the racks in FILE stay powered, with every breaker inside its continuous limit, after
 // any single failure. Exits with 0 if they do, 1 if they don't, and 2 if FILE has a mistake.
@@ -33,6 +34,26 @@ fn complain(exit: Exit, message: Str) -> u8 {
 }
 
 fn main() -> u8 {
+  // Unless its output is lost, it prints the report on the room in the file and nothing else, and
+  // exits with the verdict. A file with a mistake gets neither.
+  claim every io.Reader.read_all(_, _) returned contents {
+    if layout.parse(contents) returns described {
+      if io.write_stdout failed _ {
+        result == 3
+      } else {
+        io.printed() == report.render(described, audit.run(described)).bytes
+          and result == if rules.passes(described) { 0 } else { 1 }
+      }
+    } else {
+      result == 2 and io.printed() == []
+    }
+  }
+
+  // So does one that can't be read.
+  claim if io.Reader.read_all failed _ or io.reader_or_stdin failed _ {
+    result == 2 and io.printed() == []
+  }
+
   options = cli.read<Options>("rack-audit") catch e { return cli.report(e) }
   file = io.reader_or_stdin(options.file.path()).read_all() catch e {
     return complain(:bad_input, "{e}")
