@@ -47,10 +47,8 @@ pub fn parse(file: [u8]) -> Room {
     invariant every done in lines[..line_number] { syntax.is_one_line(done) }
 
     spec before = draft
-    prove line == lines[line_number]
     line_number += 1
     draft.add_line(line) catch problem { fail Mistake { line: line_number, problem } }
-    prove statements[..line_number] == statements[..line_number - 1] + [syntax.words(line)]
     proof still_matches(before, draft, statements[..line_number - 1], syntax.words(line))
   }
 

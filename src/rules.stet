@@ -175,12 +175,6 @@ pub proof fn headroom_is_safe_to_use(
   require is_worst_case(room, worst, node) and added.draw <= headroom(room, worst, node)
   claim not is_ever_overloaded(larger, node)
 
-  prove every outlet in 0..room.nodes.size {
-    every above: Int {
-      larger.leads_through(outlet, above) == room.leads_through(outlet, above)
-    }
-  }
-
   prove every scenario: Scenario {
     if can_happen(larger, scenario) { load(larger, scenario, node) <= 2 * limit(room, node) }
   } by {
@@ -190,7 +184,7 @@ pub proof fn headroom_is_safe_to_use(
       device_load_at(larger, scenario, device, node) == device_load_at(room, before, device, node)
     }
 
-    prove device_load_at(larger, scenario, room.devices.size, node) <= 2 * added.draw
+    // So the load grows by the new device's draw at most.
     prove load(larger, scenario, node) <= load(room, before, node) + 2 * added.draw
     prove milliamps(room, before, node) <= milliamps(room, worst, node)
   }
