@@ -57,16 +57,33 @@ pub fn parse(file: [u8]) -> Room {
 
 fn without_byte_order_mark(file: [u8]) -> [u8] { file.strip_prefix("\u{feff}") else file }
 
+const plain_ascii = ascii_set_where(byte => byte >= ' ')
+
 // An editor may start a new line at any of these, so what follows one mustn't pass for the rest of
 // a comment. A device could be lost that way.
 fn has_line_break(line: Str) -> Bool {
   claim result == not syntax.is_one_line(line)
 
-  for char in line.trim().chars {
+  text = line.trim()
+
+  // Most lines are plain ASCII, and this is quicker than decoding them.
+  if text.bytes.skip(0, plain_ascii) == text.size {
+    proof plain_bytes_are_plain_chars(text)
+    return false
+  }
+
+  for char in text.chars {
     if char is '\r' | '\u{b}' | '\u{c}' | '\u{85}' | '\u{2028}' | '\u{2029}' { return true }
   }
 
   false
+}
+
+proof fn plain_bytes_are_plain_chars(text: [u8]) {
+  require every byte in text { 0x20 <= byte < 0x80 }
+  claim every char in utf8_chars(text) { 0x20 <= char < 0x80 }
+
+  if text.size > 0 { plain_bytes_are_plain_chars(text[1..]) }
 }
 
 // A comment starts with a word that begins with #, so that "pdu#2" is a whole name and not "pdu".
