@@ -62,18 +62,56 @@ limit. A device with one cord can always go dark, so it always fails the layout.
 
 ## What's proved, and what's only tested
 
-For any room that has been read, these are proved against the rules in src/rules.stet:
+The proofs run from the file's bytes to what's printed. They compare the code with three plain
+statements: src/syntax.stet for the file, src/rules.stet for the loads, and src/wording.stet for the
+report. They cover every run that finishes without a panic.
 
-- The audit passes exactly when no breaker is overloaded and nothing is dark, in normal running and
-  after every single failure.
+**Proved of reading,** for any file that's accepted:
+
+- The room has exactly the file's feeds, breakers and devices, in order, each with its own name,
+  figure and wiring, and it has the file's percentage.
+- Every other line is blank or a comment, and no comment hides a line behind an odd line break.
+- No two feeds or breakers share a name, so the wiring can be read in only one way.
+
+**Proved of the audit:**
+
+- It passes exactly when no breaker is overloaded and nothing is dark, in normal running and after
+  every single failure.
 - Every overload that it finds is real and has the right load, after the rounding above. It finds all
   those of normal running, and under each failure, all that the failure causes or adds to.
 - It finds exactly the devices that each failure leaves dark.
 - The two feeds together carry exactly what the powered devices draw. No breaker carries more of a
   device than it draws, and one that both cords lead back to carries exactly that while it's powered.
-- If the audit passes, the unrounded loads are within the unrounded limits too.
+- If it passes, the unrounded loads are within the unrounded limits too.
 
-Reading the file, the table of normal and worst loads, the report's text and the exit codes are only
-tested. The tests also compare the audit with a slow model on generated rooms, and run the built
-program on 100,000 servers. That the wiring forms two trees, and that no sum overflows, is checked at
-run time.
+**Proved of the report:**
+
+- Every cell of the table is right. The worst load is reached in the case that's named, and neither
+  normal running nor any single failure exceeds it.
+- Headroom is the limit less the worst load. Rounding never overstates it, and it's negative exactly
+  when the breaker can be overloaded. One new device that draws no more than a breaker's headroom
+  can't overload that breaker, however it's wired. The breakers above it have their own headroom.
+- Each overload and dark device that the audit finds is printed under its cause, with the right
+  name, load and excess, and no others are.
+- The first line and the verdict are right. The verdict counts each overloaded breaker and dark
+  device once.
+- The command prints that report and nothing else, and exits with 0 for a pass and 1 for a fail, or
+  with 3 if the write fails. If the file is unreadable or refused, it exits with 2 and prints nothing
+  on standard output.
+
+**Where the proofs stop.** They take Stet's library as it is for reading a decimal number, dropping
+the percentage's trailing zeros and lining up the table's cells. Tests cover those.
+
+**Only tested:**
+
+- That a correct file is accepted, and that the file on the command line is the one that's read.
+- The message and line number for a mistake, and the refusal of a device's name that's taken or of
+  any name with a control character.
+- The order of the report's sections and their lines, that none is repeated, and that a tie for the
+  worst case goes to the first.
+
+The tests read generated files back, with and without a mistake, compare the audit and the report
+with plain models on generated rooms, and run the built program on 100,000 servers.
+
+**Checked at run time:** that the wiring forms two trees, that indexes are in range and that no sum
+overflows. If one of those failed, the program would stop without a verdict.
