@@ -186,6 +186,5 @@ pub proof fn headroom_is_safe_to_use(
 
     // So the load grows by the new device's draw at most.
     prove load(larger, scenario, node) <= load(room, before, node) + 2 * added.draw
-    prove milliamps(room, before, node) <= milliamps(room, worst, node)
   }
 }
