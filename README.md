@@ -23,7 +23,10 @@ PASS: no overloaded breakers and no dark devices, in normal running and 12 singl
 
 To try new equipment without editing the file, give `-` for standard input:
 
-    echo 'device gpu 4A on rack1-a rack1-b' | cat examples/room.txt - | tmp/rack-audit -
+    echo 'device gpu 4A on rack1-a rack1-b' | awk 1 examples/room.txt - | tmp/rack-audit -
+
+Join files with `awk 1`, which ends every line, and not with `cat`. If a file's last line has a
+comment and no line feed, `cat` makes the new device part of that comment, and it isn't audited.
 
 That report ends:
 
