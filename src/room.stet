@@ -69,10 +69,12 @@ pub spec fn Room.leads_through(self, outlet: Int, node: Int) -> Bool {
   outlet == node or (here.breaker is some(breaker) and @leads_through(breaker.parent, node))
 }
 
+// This doesn't call `Device.outlet`, or a slip there would change the rules along with the code.
 pub spec fn Room.cord_leads_through(self, device: Int, cord: Cord, node: Int) -> Bool {
-  @devices.get(device) is some(found)
-    and found.outlet(cord) is some(outlet)
-    and @leads_through(outlet, node)
+  @devices.get(device) is some(found) and match found.cords {
+    :single(only) => cord == :first and @leads_through(only, node)
+    :dual(first, second) => @leads_through(if cord == :first { first } else { second }, node)
+  }
 }
 
 // Returns the nodes that an outlet's current flows through, from itself up to its feed.
