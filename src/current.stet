@@ -56,6 +56,10 @@ pub fn format(milliamps: Int) -> Text {
 pub fn derate(rating: Milliamps, percent: Percent) -> Milliamps {
   claim result * 10_000 <= rating * percent.units < (result + 1) * 10_000
 
+  // A breaker is never allowed more than its rating, and 100% is all of it.
+  claim result <= rating
+  claim if percent == 100 { result == rating }
+
   Int(i128(rating) * i128(percent.units) / 10_000)
 }
 
