@@ -54,6 +54,18 @@ fn main() -> u8 {
     result == 2 and io.printed() == []
   }
 
+  // There's no other way for it to end, unless the command line is wrong or asks for help.
+  claim cli.read<Options> failed _ or io.Reader.read_all called or io.reader_or_stdin failed _
+
+  // What's read is the file on the command line.
+  claim before io.reader_or_stdin(path) {
+    any cli.read<Options> returned given { path == given.file.path() }
+  }
+
+  claim before io.Reader.read_all(reader, _) {
+    any io.reader_or_stdin returned opened { reader == opened }
+  }
+
   options = cli.read<Options>("rack-audit") catch e { return cli.report(e) }
   file = io.reader_or_stdin(options.file.path()).read_all() catch e {
     return complain(:bad_input, "{e}")
