@@ -31,7 +31,15 @@ pub data Mistake { line: Int?, problem: Problem }
 // Fails at the first mistake, since a verdict on part of a room would be misleading.
 pub fn parse(file: [u8]) -> Room {
   claim if succeeds { syntax.describes(file, result) }
+
+  // A name means one thing, so a line that's pasted twice can't count twice.
   claim if succeeds { result.nodes.all_distinct(node => node.name) }
+  claim if succeeds { result.devices.all_distinct(device => device.name) }
+  claim if succeeds {
+    every device in result.devices {
+      every node in result.nodes { device.name != node.name }
+    }
+  }
 
   // No comment hides a line.
   claim if succeeds {
@@ -104,6 +112,8 @@ type Draft {
   total_draw: Milliamps = 0,
 }
   claim every id, node in @nodes { @names.get(node.name) == :node(id) }
+  claim every device in @devices { @names.get(device.name) == :device }
+  claim @devices.all_distinct(device => device.name)
   claim every name, named in @names {
     if named is :node(id) { syntax.names(@nodes, name, id) }
   }
