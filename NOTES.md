@@ -9,6 +9,12 @@
   would be a second failure.
 - **Can a device have more than two cords, or split its draw unevenly?** The spec speaks of "both
   cords", so a device has one or two, and two live cords carry half each.
+- **Should a file that's cut short be refused?** Nothing marks a file's end, so we audit what
+  arrives. The first nine lines of examples/room.txt have no devices, and pass. A required last line
+  would catch that, but every file would need it, and new equipment couldn't just be appended.
+- **Should names that look alike be refused?** We compare them byte for byte. If a breaker is
+  declared again with a zero-width space in its name, it's a second breaker, and a load that's divided
+  between the two can pass. Allowing only ASCII would stop that, but would refuse names like `pdü`.
 
 ## Rules that must always hold
 1. A layout never passes if a breaker goes over its continuous limit, in normal running or after
@@ -30,6 +36,7 @@
   a feed.
 - A rack has no line of its own: it's the breakers that its devices plug into.
 - A room with no devices passes. A draw or a rating may be 0.
+- The file is UTF-8, even in its comments, and may begin with a byte-order mark.
 - Lines end with LF or CR LF. Any other line break inside a line, such as a lone CR or U+2028, is a
   mistake, even in a comment.
 - Only a file's first mistake is reported.

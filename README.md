@@ -74,7 +74,8 @@ report. They cover every run that finishes without a panic.
 - The room has exactly the file's feeds, breakers and devices, in order, each with its own name,
   figure and wiring, and it has the file's percentage.
 - Every other line is blank or a comment, and no comment hides a line behind an odd line break.
-- No two feeds or breakers share a name, so the wiring can be read in only one way.
+- No two feeds, breakers or devices share a name, so the wiring can be read in only one way, and a
+  line can't count twice. Names that only look alike are different names.
 
 **Proved of the audit:**
 
@@ -85,7 +86,8 @@ report. They cover every run that finishes without a panic.
 - It finds exactly the devices that each failure leaves dark.
 - The two feeds together carry exactly what the powered devices draw. No breaker carries more of a
   device than it draws, and one that both cords lead back to carries exactly that while it's powered.
-- If it passes, the unrounded loads are within the unrounded limits too.
+- If it passes, the unrounded loads are within the unrounded limits too. No limit is above its
+  breaker's rating.
 
 **Proved of the report:**
 
@@ -98,23 +100,26 @@ report. They cover every run that finishes without a panic.
   name, load and excess, and no others are.
 - The first line and the verdict are right. The verdict counts each overloaded breaker and dark
   device once.
-- The command prints that report and nothing else, and exits with 0 for a pass and 1 for a fail, or
-  with 3 if the write fails. If the file is unreadable or refused, it exits with 2 and prints nothing
-  on standard output.
+- The command reads the file that it's given, prints that report and nothing else, and exits with 0
+  for a pass and 1 for a fail, or with 3 if the write fails. If the file is unreadable or refused, it
+  exits with 2 and prints nothing on standard output.
 
-**Where the proofs stop.** They take Stet's library as it is for reading a decimal number, dropping
-the percentage's trailing zeros and lining up the table's cells. Tests cover those.
+**Where the proofs stop.** They take Stet's library as it is for reading the command line and a
+decimal number, dropping the percentage's trailing zeros and lining up the table's cells. Tests cover
+those. Nothing shows that the file is complete: one that's cut short can still be a valid room, so
+check the counts on the report's first line.
 
 **Only tested:**
 
-- That a correct file is accepted, and that the file on the command line is the one that's read.
-- The message and line number for a mistake, and the refusal of a device's name that's taken or of
-  any name with a control character.
+- That a correct file is accepted.
+- The message and line number for a mistake, the exit code for a wrong command line, and the refusal
+  of a name with a control character.
 - The order of the report's sections and their lines, that none is repeated, and that a tie for the
   worst case goes to the first.
 
 The tests read generated files back, with and without a mistake, compare the audit and the report
-with plain models on generated rooms, and run the built program on 100,000 servers.
+with plain models on generated rooms, and run the built program on 100,000 servers. They also run
+this page's command for trying new equipment.
 
 **Checked at run time:** that the wiring forms two trees, that indexes are in range and that no sum
 overflows. If one of those failed, the program would stop without a verdict.
