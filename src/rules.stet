@@ -142,6 +142,7 @@ pub proof fn nothing_vanishes(room: Room, scenario: Scenario) {
     room.leads_through(outlet, 0) != room.leads_through(outlet, 1)
   }
 
+  // So each device's draw is divided between the feeds, with nothing left over.
   prove every device in 0..room.devices.size {
     device_load_at(room, scenario, device, 0) + device_load_at(room, scenario, device, 1)
       == demand(room, scenario, device)
