@@ -1,37 +1,34 @@
 # Notes
 
 ## Open questions about the spec
-- **Does dark equipment fail a layout?** The spec's pass rule names only breakers, but its first
-  sentence asks whether racks "stay powered". We take the safer reading, so it does. A room with a
-  single-corded device therefore never passes. The verdict counts overloaded breakers and dark
-  devices separately, for an engineer who accepts that risk.
-- **Does an overloaded breaker trip?** We assume not. The layout has failed already, and a trip
-  would be a second failure.
-- **Can a device have more than two cords, or split its draw unevenly?** The spec speaks of "both
-  cords", so a device has one or two, and two live cords carry half each.
-- **Should a file that's cut short be refused?** Nothing marks a file's end, so we audit what
-  arrives. The first nine lines of examples/room.txt have no devices, and pass. A required last line
-  would catch that, but every file would need it, and new equipment couldn't just be appended.
-- **Should names that look alike be refused?** We compare them byte for byte. If a breaker is
-  declared again with a zero-width space in its name, it's a second breaker, and a load that's divided
-  between the two can pass. Allowing only ASCII would stop that, but would refuse names like `pdü`.
+None.
 
 ## Rules that must always hold
-1. A layout never passes if a breaker goes over its continuous limit, in normal running or after
-   the failure of any one feed, breaker or power supply.
-2. Equipment that a single failure leaves dark is always reported, and fails the layout.
-3. Load never vanishes or counts twice, even when both cords lead back to the same breaker.
-4. Rounding never hides an overload.
-5. Every overload and blackout in the report is real, to the milliamp, and a layout with none passes.
-6. A file with a mistake in it gets no verdict. No line is skipped or guessed at.
+1. A layout never passes if a breaker or a transfer switch goes over its continuous limit, in normal
+   running or after the failure of any one feed, breaker, transfer switch or power supply.
+2. Equipment that a single failure leaves dark is always reported. It fails the layout unless an
+   `accept` line describes that blackout.
+3. An `accept` line excuses only the blackouts that it describes. It never changes a load, hides an
+   overload or excuses another device.
+4. Load never vanishes or counts twice, even when both cords lead back to the same breaker. A powered
+   switch's load is on exactly one of its inputs, however switches are wired.
+5. Rounding never hides an overload.
+6. Every overload and blackout in the report is real, to the milliamp. A layout passes if it has no
+   overloads, and all its blackouts are accepted.
+7. A file with a mistake in it gets no verdict. No line is skipped or guessed at. An `accept` line is
+   a mistake if the failure that it names doesn't leave its device dark.
 
 ## Other rules
+- An overloaded breaker or switch doesn't trip, so it causes no second failure.
+- Where these rules speak of a breaker, they cover a transfer switch too.
+- A switch that has failed passes no power from either input.
+- A device with two cords can be accepted too, if one failure takes out both.
 - A breaker that's overloaded in normal running is listed again only under failures that add to its
   load.
 - Loads round up and limits round down before they're compared, so 500.5 mA is over a limit of
   500.8 mA.
-- The report takes normal running first, then feeds and breakers, then power supplies, in the file's
-  order. If several give a breaker's worst load, the table names the first.
+- The report takes normal running first, then feeds, breakers and switches, then power supplies, in
+  the file's order. If several give a breaker's worst load, the table names the first.
 - A feed has no rating. To limit one, put a main breaker below it. A device can't plug straight into
   a feed.
 - A rack has no line of its own: it's the breakers that its devices plug into.
