@@ -6,7 +6,8 @@ pub type DeviceId = Size  // A position in `Room.devices`.
 
 pub const feed_count = 2
 
-pub data Breaker { parent: NodeId, rating: Milliamps }
+// A transfer switch is a breaker with a second input, and its parent is the input that it prefers.
+pub data Breaker { parent: NodeId, rating: Milliamps, backup: NodeId? = none }
 
 // A point that current flows through. It's a feed if it has no breaker.
 pub data Node { name: Text, breaker: Breaker? = none }
@@ -34,10 +35,11 @@ pub fn Device.outlet(self, cord: Cord) -> NodeId? {
   }
 }
 
-// The feeds come first, and each breaker comes after its parent. So there are no loops, and every
-// breaker leads back to one feed.
+// The feeds come first, and each breaker comes after its inputs. So there are no loops, and every
+// input leads back to a feed.
 pub fn Node.fits_at(self, id: Int) -> Bool {
-  if @breaker is some(breaker) { id >= feed_count and breaker.parent < id } else { id < feed_count }
+  breaker = @breaker else return id < feed_count
+  id >= feed_count and breaker.parent < id and (breaker.backup else breaker.parent) < id
 }
 
 pub fn Device.plugs_within(self, node_count: Int) -> Bool {
