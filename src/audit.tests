@@ -62,10 +62,16 @@ fn model_cords(device: Device) -> List<(Cord, NodeId)> {
   }
 }
 
+// The input that's preferred comes first.
+fn model_inputs(node: Node) -> List<NodeId> {
+  breaker = node.breaker else return []
+  if breaker.backup is some(backup) { [breaker.parent, backup] } else { [breaker.parent] }
+}
+
 fn model_outcome(room: Room, scenario: Scenario) -> Outcome {
   var has_power = List<Bool>()
   for id, node in room.nodes {
-    is_supplied = if node.breaker is some(breaker) { has_power[breaker.parent] } else { true }
+    is_supplied = node.breaker is none or model_inputs(node).any(input => has_power[input])
     has_power.push(is_supplied and scenario != :node_fails(id))
   }
 
@@ -78,7 +84,9 @@ fn model_outcome(room: Room, scenario: Scenario) -> Outcome {
   }
 
   for id, node in reverse room.nodes {
-    if node.breaker is some(breaker) { loads[breaker.parent] += loads[id] }
+    if model_inputs(node).first_where(input => has_power[input]) is some(source) {
+      loads[source] += loads[id]
+    }
   }
 
   Outcome { loads, dark }
@@ -125,12 +133,14 @@ type Draw = Int where 0 <= it <= 15
 
 test "the audit matches a slow model" (
   continuous: current.Percent,
-  breakers: List<(u8, Rating)>,
+  breakers: List<(u8, Rating, u8?)>,
   plugs: List<(Draw, u8, u8?)>,
 ) {
   var nodes: List<Node> = [Node { name: "A" }, Node { name: "B" }]
-  for (parent, rating) in breakers {
-    nodes.push(Node { name: "", breaker: Breaker { parent: Int(parent) % nodes.size, rating } })
+  for (parent, rating, other) in breakers {
+    backup: NodeId? = other.map(pick => Int(pick) % nodes.size)
+    breaker = Breaker { parent: Int(parent) % nodes.size, rating, backup }
+    nodes.push(Node { name: "", breaker })
   }
 
   var devices = List<Device>()
@@ -143,6 +153,6 @@ test "the audit matches a slow model" (
     devices.push(Device { name: "", draw, cords })
   }
 
-  room = Room { continuous, nodes, devices }
+  room = Room(continuous, nodes, devices)
   expect run(room) == model_audit(room)
 }

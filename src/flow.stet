@@ -1,12 +1,17 @@
 // Where the current goes, in normal running and after a failure.
 //
-// A failure only matters to the devices that lose a cord by it. So the loads are added up once, for
-// normal running, and each failure is worked out as a shift from there.
+// A failure only matters to the devices that normally draw through what failed, since a switch
+// stays on its preferred input while that has power. So the loads are added up once, for normal
+// running, and each failure is worked out as a shift from there.
 import ./current { Doubled }
 import ./room { Cord, DeviceId, NodeId, Room }
 import ./rules
 
 pub type Scenario = normal | node_fails(NodeId) | supply_fails(DeviceId, Cord)
+
+fn Scenario.failed_node(self) -> NodeId? {
+  if self is :node_fails(node) { node } else { none }
+}
 
 fn is_live(room: Room, scenario: Scenario, device: DeviceId, cord: Cord) -> Bool {
   claim result == rules.is_live(room, scenario, device, cord)
@@ -14,7 +19,7 @@ fn is_live(room: Room, scenario: Scenario, device: DeviceId, cord: Cord) -> Bool
   outlet = room.devices[device].outlet(cord) else return false
   match scenario {
     :normal => true
-    :node_fails(node) => not room.path(outlet).has(node)
+    :node_fails(node) => room.has_power(node, outlet)
     :supply_fails(failed_device, failed_cord) => failed_device != device or failed_cord != cord
   }
 }
@@ -35,7 +40,8 @@ fn cord_load(room: Room, scenario: Scenario, device: DeviceId, cord: Cord) -> Do
 }
 
 spec fn depends_on(room: Room, device: Int, node: Int) -> Bool {
-  room.cord_leads_through(device, :first, node) or room.cord_leads_through(device, :second, node)
+  room.cord_leads_through(none, device, :first, node)
+    or room.cord_leads_through(none, device, :second, node)
 }
 
 // Lists those of the first `count` devices that depend on a node.
@@ -83,7 +89,7 @@ fn add_normal_load(edit loads: List<Doubled>, room: Room, device: DeviceId, cord
   }
 
   load = cord_load(room, :normal, device, cord)
-  path = room.cord_path(device, cord)
+  path = room.cord_path(none, device, cord)
   for at, node in path {
     invariant every other, total in loads {
       total == (old loads)[other] + load * path[..at].count_of(other)
@@ -93,7 +99,7 @@ fn add_normal_load(edit loads: List<Doubled>, room: Room, device: DeviceId, cord
   }
 }
 
-// Lists, for each node, the devices with a cord that leads back through it.
+// Lists, for each node, the devices with a cord that normally leads back through it.
 fn find_dependents(room: Room) -> List<List<DeviceId>> {
   claim result.size == room.nodes.size
   claim every node, devices in result { devices == dependents_among(room, room.devices.size, node) }
@@ -120,7 +126,7 @@ fn add_dependent(edit dependents: List<List<DeviceId>>, room: Room, device: Devi
   }
 
   // This is a Set because a device that was listed twice would have its load shifted twice.
-  nodes = Set.of(room.cord_path(device, :first) + room.cord_path(device, :second))
+  nodes = Set.of(room.cord_path(none, device, :first) + room.cord_path(none, device, :second))
   for node in nodes {
     invariant every other, devices in dependents {
       devices
@@ -135,7 +141,7 @@ fn add_dependent(edit dependents: List<List<DeviceId>>, room: Room, device: Devi
   }
 }
 
-// Returns the devices that lose a cord.
+// Returns the devices with a cord that goes dead, or that a switch moves to another path.
 fn Network.affected(self, scenario: Scenario) -> List<DeviceId> {
   claim result == affected_by(@room, scenario)
 
@@ -245,8 +251,28 @@ fn add_shift(
         - rules.cord_load_at(room, :normal, device, cord, node)
   }
 
-  shift = cord_load(room, scenario, device, cord) - cord_load(room, :normal, device, cord)
-  path = room.cord_path(device, cord)
+  // A cord's whole load comes off its normal path, and what it carries now goes on its present one.
+  add_to_path(edit shifts, room, none, device, cord, -cord_load(room, :normal, device, cord))
+  load = cord_load(room, scenario, device, cord)
+  if load > 0 {
+    add_to_path(edit shifts, room, scenario.failed_node(), device, cord, load)
+  }
+}
+
+fn add_to_path(
+  edit shifts: Map<NodeId, Doubled>,
+  room: Room,
+  failed: NodeId?,
+  device: DeviceId,
+  cord: Cord,
+  shift: Doubled,
+) {
+  claim every node: NodeId {
+    (shifts.get(node) else 0) - ((old shifts).get(node) else 0)
+      == if room.cord_leads_through(failed, device, cord, node) { shift } else { 0 }
+  }
+
+  path = room.cord_path(failed, device, cord)
   for at, node in path {
     invariant every other: NodeId {
       (shifts.get(other) else 0)

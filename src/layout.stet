@@ -237,9 +237,7 @@ fn Draft.outlet(self, name: Str) -> NodeId {
 fn Draft.finish(take self) -> Room {
   continuous = @continuous else fail Problem.missing(:continuous)
   if @nodes.is_empty() { fail Problem.missing(:feeds) }
-
-  // allow(slow-guard): the room's shape is checked just once, in one pass.
-  Room { continuous, nodes: @nodes, devices: @devices }
+  Room(continuous, @nodes, @devices)
 }
 
 fn milliamps(text: Str) -> Milliamps { current.parse(text) else fail Problem.bad_current(text) }

@@ -1,5 +1,7 @@
-// A room's wiring: two feeds, the breakers below them, and the devices that plug into those.
+// A room's wiring: two feeds, the breakers and transfer switches below them, and the devices that
+// plug into those.
 import ./current { Milliamps, Percent }
+import ./lifelines { Lifelines, is_cut_off }
 
 pub type NodeId = Size    // A position in `Room.nodes`.
 pub type DeviceId = Size  // A position in `Room.devices`.
@@ -49,10 +51,24 @@ pub fn Device.plugs_within(self, node_count: Int) -> Bool {
   }
 }
 
-pub data Room { continuous: Percent, nodes: List<Node>, devices: List<Device> }
+pub type Room {
+  pub readonly continuous: Percent,
+  pub readonly nodes: List<Node>,
+  pub readonly devices: List<Device>,
+  lifelines: Lifelines,
+}
   where nodes.size >= feed_count
     and every id, node in nodes { node.fits_at(id) }
     and every device in devices { device.plugs_within(nodes.size) }
+  claim @lifelines.are_true_of(@nodes) and @lifelines.next.size == @nodes.size
+
+pub fn Room.new(continuous: Percent, take nodes: List<Node>, take devices: List<Device>) -> Room {
+  var lifelines = Lifelines()
+  lifelines.catch_up(nodes)
+
+  // allow(slow-guard): the room's shape is checked just once, in one pass.
+  Room { continuous, nodes, devices, lifelines }
+}
 
 // Returns the most that a breaker may carry continuously, or none for a feed.
 pub fn Room.limit(self, node: NodeId) -> Milliamps? {
@@ -62,41 +78,80 @@ pub fn Room.limit(self, node: NodeId) -> Milliamps? {
   current.derate(breaker.rating, @continuous)
 }
 
+// From here on, `failed` is the node that has failed, or none if they all work.
+pub spec fn Room.is_energized(self, failed: NodeId?, node: Int) -> Bool {
+  not (failed is some(cut) and is_cut_off(@nodes, cut, node))
+}
+
+pub fn Room.has_power(self, failed: NodeId?, node: NodeId) -> Bool {
+  require node < @nodes.size
+  claim result == @is_energized(failed, node)
+
+  not (failed is some(cut) and @lifelines.cuts_off(@nodes, cut, node))
+}
+
+// Returns the input that a node draws from, or none for a feed. A switch draws from the one that it
+// prefers while that has power, and otherwise from its backup.
+pub spec fn Room.source(self, failed: NodeId?, node: Int) -> NodeId? {
+  claim if result is some(input) { input < node < @nodes.size }
+
+  breaker = try @nodes.get(node)?.breaker
+  if breaker.backup is some(backup) and not @is_energized(failed, breaker.parent) { return backup }
+  breaker.parent
+}
+
 // Says whether `node` is `outlet` itself, or is between it and the mains.
-pub spec fn Room.leads_through(self, outlet: Int, node: Int) -> Bool {
+pub spec fn Room.leads_through(self, failed: NodeId?, outlet: Int, node: Int) -> Bool {
   decreases outlet
   claim if result { 0 <= node <= outlet < @nodes.size }
 
-  here = @nodes.get(outlet) else return false
-  outlet == node or (here.breaker is some(breaker) and @leads_through(breaker.parent, node))
+  if not (0 <= outlet < @nodes.size) { return false }
+  outlet == node or (@source(failed, outlet) is some(input) and @leads_through(failed, input, node))
 }
 
 // This doesn't call `Device.outlet`, or a slip there would change the rules along with the code.
-pub spec fn Room.cord_leads_through(self, device: Int, cord: Cord, node: Int) -> Bool {
-  @devices.get(device) is some(found) and match found.cords {
-    :single(only) => cord == :first and @leads_through(only, node)
-    :dual(first, second) => @leads_through(if cord == :first { first } else { second }, node)
+pub spec fn Room.socket(self, device: Int, cord: Cord) -> NodeId? {
+  found = try @devices.get(device)
+  match found.cords {
+    :single(only) => if cord == :first { only } else { none }
+    :dual(first, second) => if cord == :first { first } else { second }
   }
 }
 
+pub spec fn Room.cord_leads_through(
+  self,
+  failed: NodeId?,
+  device: Int,
+  cord: Cord,
+  node: Int,
+) -> Bool {
+  @socket(device, cord) is some(outlet) and @leads_through(failed, outlet, node)
+}
+
 // Returns the nodes that an outlet's current flows through, from itself up to its feed.
-pub fn Room.path(self, outlet: NodeId) -> List<NodeId> {
+pub fn Room.path(self, failed: NodeId?, outlet: NodeId) -> List<NodeId> {
   require outlet < @nodes.size
   claim every node: NodeId {
-    result.count_of(node) == if @leads_through(outlet, node) { 1 } else { 0 }
+    result.count_of(node) == if @leads_through(failed, outlet, node) { 1 } else { 0 }
   }
 
   var path: List<NodeId> = [outlet], at = outlet
   while @nodes[at].breaker is some(breaker) {
     invariant every node: NodeId {
-      if node <= at { @leads_through(outlet, node) == @leads_through(at, node) }
+      if node <= at {
+        @leads_through(failed, outlet, node) == @leads_through(failed, at, node)
+      }
     }
 
     invariant every node: NodeId {
-      path.count_of(node) == if node >= at and @leads_through(outlet, node) { 1 } else { 0 }
+      path.count_of(node) == if node >= at and @leads_through(failed, outlet, node) { 1 } else { 0 }
     }
 
-    at = breaker.parent
+    at = match breaker.backup {
+      some(backup) if not @has_power(failed, breaker.parent) => backup
+      else => breaker.parent
+    }
+
     path.push(at)
   }
 
@@ -104,11 +159,11 @@ pub fn Room.path(self, outlet: NodeId) -> List<NodeId> {
 }
 
 // Returns the path of a cord's outlet, which is empty if the device has no such cord.
-pub fn Room.cord_path(self, device: DeviceId, cord: Cord) -> List<NodeId> {
+pub fn Room.cord_path(self, failed: NodeId?, device: DeviceId, cord: Cord) -> List<NodeId> {
   require device < @devices.size
   claim every node: NodeId {
-    result.count_of(node) == if @cord_leads_through(device, cord, node) { 1 } else { 0 }
+    result.count_of(node) == if @cord_leads_through(failed, device, cord, node) { 1 } else { 0 }
   }
 
-  if @devices[device].outlet(cord) is some(outlet) { @path(outlet) } else { [] }
+  if @devices[device].outlet(cord) is some(outlet) { @path(failed, outlet) } else { [] }
 }

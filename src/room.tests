@@ -4,13 +4,19 @@ fn small_room() -> Room {
     Node { name: "B" },
     Node { name: "panel", breaker: Breaker { parent: 1, rating: 100_000 } },
     Node { name: "strip", breaker: Breaker { parent: 2, rating: 20_000 } },
+    Node { name: "ats", breaker: Breaker { parent: 3, rating: 15_000, backup: 0 } },
   ]
-  Room { continuous: 80, nodes, devices: [] }
+  Room(80, nodes, [])
 }
 
 test "a path leads from an outlet up to its feed" {
-  expect small_room().path(3) == [3, 2, 1]
-  expect small_room().path(0) == [0]
+  expect small_room().path(none, 3) == [3, 2, 1]
+  expect small_room().path(none, 0) == [0]
+}
+
+test "a path takes a switch's backup only if the preferred input has no power" {
+  expect small_room().path(each(none, 0), 4) == [4, 3, 2, 1]
+  expect small_room().path(each(1, 2, 3), 4) == [4, 0]
 }
 
 test "a breaker has a limit, and a feed has none" {

@@ -3,7 +3,7 @@
 import ./flow { Scenario }
 import ./room { Breaker, Cord, Device, NodeId, Room }
 
-// Any feed, any breaker and any power supply in the room can fail.
+// Any feed, breaker, transfer switch or power supply in the room can fail.
 pub spec fn can_happen(room: Room, scenario: Scenario) -> Bool {
   match scenario {
     :normal => true
@@ -20,12 +20,31 @@ pub spec fn has_cord(room: Room, device: Int, cord: Cord) -> Bool {
   room.devices.get(device) is some(found) and (cord == :first or found.cords is :dual(_, _))
 }
 
-// A cord is live unless its own power supply has failed, or something between it and the mains.
+pub spec fn failed_node(scenario: Scenario) -> NodeId? {
+  match scenario {
+    :node_fails(node) => node
+    :normal | :supply_fails(_, _) => none
+  }
+}
+
+// Says that a cord's current, if it has any, flows through a node.
+pub spec fn flows_through(
+  room: Room,
+  scenario: Scenario,
+  device: Int,
+  cord: Cord,
+  node: Int,
+) -> Bool {
+  room.cord_leads_through(failed_node(scenario), device, cord, node)
+}
+
+// A cord is live unless its own power supply has failed, or what it plugs into has no power.
 pub spec fn is_live(room: Room, scenario: Scenario, device: Int, cord: Cord) -> Bool {
   if not has_cord(room, device, cord) { return false }
   match scenario {
     :normal => true
-    :node_fails(node) => not room.cord_leads_through(device, cord, node)
+    :node_fails(node) =>
+      room.socket(device, cord) is some(outlet) and room.is_energized(node, outlet)
     :supply_fails(failed_device, failed_cord) =>
       not (failed_device == device and failed_cord == cord)
   }
@@ -53,7 +72,7 @@ pub spec fn cord_load_at(
   cord: Cord,
   node: Int,
 ) -> Int {
-  if room.cord_leads_through(device, cord, node) {
+  if flows_through(room, scenario, device, cord, node) {
     cord_load(room, scenario, device, cord)
   } else {
     0
@@ -126,8 +145,8 @@ pub spec fn passes(room: Room) -> Bool {
 // exactly that.
 pub proof fn nothing_counts_twice(room: Room, scenario: Scenario, device: Int, node: Int) {
   claim 0 <= device_load_at(room, scenario, device, node) <= demand(room, scenario, device)
-  claim if room.cord_leads_through(device, :first, node)
-      and room.cord_leads_through(device, :second, node) {
+  claim if flows_through(room, scenario, device, :first, node)
+      and flows_through(room, scenario, device, :second, node) {
     device_load_at(room, scenario, device, node) == demand(room, scenario, device)
   }
 }
@@ -139,7 +158,8 @@ pub proof fn nothing_vanishes(room: Room, scenario: Scenario) {
 
   // Every outlet leads back to exactly one of the feeds, which are nodes 0 and 1.
   prove every outlet in 0..room.nodes.size {
-    room.leads_through(outlet, 0) != room.leads_through(outlet, 1)
+    room.leads_through(failed_node(scenario), outlet, 0)
+      != room.leads_through(failed_node(scenario), outlet, 1)
   }
 
   // So each device's draw is divided between the feeds, with nothing left over.

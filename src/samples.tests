@@ -68,7 +68,7 @@ pub fn describe(sample: Sample) -> Described {
     Int(sample.continuous_at) % (lines.size + 1),
     "continuous {hundredths / 100}.{(hundredths % 100).zero_pad(2)}%",
   )
-  Described { room: Room { continuous: sample.continuous, nodes, devices }, lines }
+  Described { room: Room(sample.continuous, nodes, devices), lines }
 }
 
 // Returns none if the entry isn't a device, or there's no breaker to plug it into yet.
