@@ -19,7 +19,7 @@ pub data Audit { normal_loads: List<Int>, peaks: List<Peak>, findings: List<Find
 
 pub fn Audit.passes(self) -> Bool { @findings.is_empty() }
 
-// Counts a breaker once, however many scenarios overload it.
+// Counts a breaker or a switch once, however many scenarios overload it.
 pub fn Audit.count_overloaded(self, room: Room) -> Int {
   proved require @has_findings_of(room)
   claim result == range_list(0, room.nodes.size).count(node => rules.is_ever_overloaded(room, node))
@@ -71,7 +71,7 @@ fn count_distinct(ids: [Size], id_count: Size) -> Int {
   is_listed.count(mark => mark)
 }
 
-// Lists normal running, and then the failure of each feed, breaker and power supply.
+// Lists normal running, and then the failure of each feed, breaker, switch and power supply.
 pub fn scenarios(room: Room) -> List<Scenario> {
   claim every scenario: Scenario { result.has(scenario) == rules.can_happen(room, scenario) }
   claim result.count(scenario => scenario != :normal) == rules.failure_count(room)

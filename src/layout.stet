@@ -7,6 +7,7 @@ pub table Statement | form: Str {
   continuous        | "continuous PERCENT"
   feeds             | "feeds NAME NAME"
   breaker           | "breaker NAME RATING from PARENT"
+  transfer          | "transfer NAME RATING from PREFERRED BACKUP"
   device            | "device NAME DRAW on BREAKER [BREAKER]"
 }
 
@@ -136,7 +137,7 @@ spec fn Draft.follows(self, before: Draft, statement: Words) -> Bool {
 
   has_nodes = if syntax.begins(statement, "feeds") {
     before.nodes.is_empty() and @nodes.size == 2 and syntax.states_feeds(statement, @nodes)
-  } else if syntax.begins(statement, "breaker") {
+  } else if syntax.is_breaker_or_switch(statement) {
     @nodes.last() is some(node)
       and @nodes == before.nodes + [node]
       and syntax.states_breaker(statement, before.nodes, node)
@@ -172,6 +173,9 @@ fn Draft.add_line(edit self, line: [u8]) {
     ["continuous", percent] => @set_continuous(percent)
     ["feeds", first, second] => @add_feeds(first, second)
     ["breaker", name, rating, "from", parent] => @add_breaker(name, rating, parent)
+    ["transfer", name, rating, "from", preferred, backup] => {
+      @add_switch(name, rating, preferred, backup)
+    }
     ["device", name, draw, "on", only] => @add_device(name, draw, :single(@outlet(only)))
     ["device", name, draw, "on", first, second] => {
       @add_device(name, draw, :dual(@outlet(first), @outlet(second)))
@@ -198,6 +202,16 @@ fn Draft.add_feeds(edit self, first: Str, second: Str) {
 
 fn Draft.add_breaker(edit self, name: Str, rating: Str, parent: Str) {
   breaker = Breaker { rating: milliamps(rating), parent: @source(parent) }
+  @add_node(Node { name, breaker })
+}
+
+fn Draft.add_switch(edit self, name: Str, rating: Str, preferred: Str, backup: Str) {
+  breaker = Breaker {
+    rating: milliamps(rating),
+    parent: @source(preferred),
+    backup: @source(backup),
+  }
+
   @add_node(Node { name, breaker })
 }
 
@@ -250,7 +264,8 @@ fn Problem.message(self) -> Text {
   match self {
     :not_utf8 => "this isn't UTF-8 text"
     :stray_line_break => "there's a line break here other than LF or CR LF"
-    :unknown_statement(word) => "expected continuous, feeds, breaker or device, but found `{word}`"
+    :unknown_statement(word) =>
+      "expected continuous, feeds, breaker, transfer or device, but found `{word}`"
     :malformed(statement) => "expected `{statement.form}`"
     :repeated(statement) => "there's already a `{statement.name}` line"
     :missing(statement) => "the file needs a line `{statement.form}`"
@@ -262,7 +277,8 @@ fn Problem.message(self) -> Text {
     }
     :unprintable_name => "a name can't contain a control character"
     :name_taken(name) => "the name `{name}` is already taken"
-    :unknown_source(name) => "no feed or breaker named `{name}` comes before this line"
+    :unknown_source(name) =>
+      "no feed, breaker or transfer switch named `{name}` comes before this line"
     :plugged_into_feed(name) => "`{name}` is a feed, and a device has to plug into a breaker"
     :too_much_draw => "the draws add up to more than {current.max_milliamps}mA"
   }

@@ -16,6 +16,7 @@ test "every kind of line is read" {
       breaker pdu#2 1500mA from panel
     device web 1.25A on panel pdu#2
     device kvm 0A on pdu#2 #panel
+    transfer ats 15A from pdu#2 A
     continuous 62.5%
     """
   parsed = parse(file)
@@ -25,6 +26,7 @@ test "every kind of line is read" {
     Node { name: "B" },
     Node { name: "panel", breaker: Breaker { parent: 1, rating: 100_000 } },
     Node { name: "pdu#2", breaker: Breaker { parent: 2, rating: 1500 } },
+    Node { name: "ats", breaker: Breaker { parent: 3, rating: 15_000, backup: 0 } },
   ]
   expect parsed.devices == [
     Device { name: "web", draw: 1250, cords: :dual(2, 3) },
@@ -51,9 +53,19 @@ test "a wrong line is refused, with its number" {
   not_current = "isn't a current such as 16A, 1.25A or 1250mA, "
     + "in whole milliamps from 0 to 4611686018427387903"
   cases: List<(Text, Text)> = [
-    ("server s 1A on a", "expected continuous, feeds, breaker or device, but found `server`"),
+    (
+      "server s 1A on a",
+      "expected continuous, feeds, breaker, transfer or device, but found `server`",
+    ),
     ("feeds C", "expected `feeds NAME NAME`"),
     ("breaker b 20 A from B", "expected `breaker NAME RATING from PARENT`"),
+    ("transfer t 15A from a", "expected `transfer NAME RATING from PREFERRED BACKUP`"),
+    ("transfer a 15A from A B", "the name `a` is already taken"),
+    ("transfer t 15 from A B", "`15` {not_current}"),
+    (
+      "transfer t 15A from a t",
+      "no feed, breaker or transfer switch named `t` comes before this line",
+    ),
     ("device s 1A on", "expected `device NAME DRAW on BREAKER [BREAKER]`"),
     ("device s 1A on a a a", "expected `device NAME DRAW on BREAKER [BREAKER]`"),
     ("feeds C D", "there's already a `feeds` line"),
@@ -64,8 +76,11 @@ test "a wrong line is refused, with its number" {
     ("device s\u{1b}[2J 1A on a", "a name can't contain a control character"),
     ("breaker a 20A from B", "the name `a` is already taken"),
     ("device B 1A on a", "the name `B` is already taken"),
-    ("breaker b 20A from b", "no feed or breaker named `b` comes before this line"),
-    ("device s 1A on a b", "no feed or breaker named `b` comes before this line"),
+    (
+      "breaker b 20A from b",
+      "no feed, breaker or transfer switch named `b` comes before this line",
+    ),
+    ("device s 1A on a b", "no feed, breaker or transfer switch named `b` comes before this line"),
     ("device s 1A on a B", "`B` is a feed, and a device has to plug into a breaker"),
   ]
   for (line, message) in cases { expect complaint(start + line) == "line 4: {message}" }
@@ -75,8 +90,8 @@ test "a wrong line is refused, with its number" {
 test "a device can't be listed twice, or supply anything" {
   file = start + "device s 1A on a\n"
   expect complaint(file + "device s 1A on a") == "line 5: the name `s` is already taken"
-  expect complaint(file + each("device t 1A on s", "breaker t 1A from s"))
-    == "line 5: no feed or breaker named `s` comes before this line"
+  expect complaint(file + each("device t 1A on s", "breaker t 1A from s", "transfer t 1A from a s"))
+    == "line 5: no feed, breaker or transfer switch named `s` comes before this line"
 }
 
 test "the fraction and the feeds have no defaults" {
@@ -118,6 +133,9 @@ table Slip      | line: Str {
   extra_word    | "breaker new 1A from A B"
   negative      | "breaker new -1A from A"
   own_parent    | "breaker new 1A from new"
+  one_input     | "transfer new 1A from A"
+  third_input   | "transfer new 1A from A B A"
+  own_backup    | "transfer new 1A from A new"
   feed_name     | "breaker B 1A from A"
   third_feed    | "feeds C D E"
   no_percent    | "continuous 80"

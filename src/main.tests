@@ -48,7 +48,7 @@ test "bad input exits with 2, and gets no verdict" with scenarios {
   with_tool(() => {
     expect run_command("-", input: example + "device new 1A on rack1-a rack9-b") == CommandResult {
       exit_code: 2,
-      stderr: "rack-audit: line 13: no feed or breaker named `rack9-b` comes before this line\n",
+      stderr: "rack-audit: line 13: no feed, breaker or transfer switch named `rack9-b` comes before this line\n",
     }
 
     expect run_command("x")
@@ -68,5 +68,75 @@ test "a report that can't be written exits with 3" with scenarios {
     process = start_command("room.txt")
     process.close_output()
     expect process.wait_for_exit(1m) == 3
+  })
+}
+
+test "a switch keeps a single cord live, but can fail itself" with scenarios {
+  input = """
+    continuous 80%
+    feeds A B
+    breaker rack-a 20A from A
+    breaker rack-b 20A from B
+    transfer ats 15A from rack-a rack-b
+    device web 6A on rack-a rack-b
+    device kvm 2A on ats
+    """
+  stdout = """
+    2 breakers, 1 transfer switch and 2 devices. A breaker's limit is 80% of its rating.
+
+    Name      Rating     Limit   Normal    Worst  Headroom  Worst case
+    A              -         -  5.000 A  8.000 A         -  Feed B fails
+    B              -         -  3.000 A  8.000 A         -  Feed A fails
+    rack-a  20.000 A  16.000 A  5.000 A  8.000 A   8.000 A  Feed B fails
+    rack-b  20.000 A  16.000 A  3.000 A  8.000 A   8.000 A  Feed A fails
+    ats     15.000 A  12.000 A  2.000 A  2.000 A  10.000 A  Normal running
+
+    Transfer switch ats fails:
+      DARK      kvm
+
+    Power supply 1 of kvm fails:
+      DARK      kvm
+
+    FAIL: 0 overloaded breakers and 1 dark device, in normal running and 8 single failures.
+
+    """
+  with_tool(() => {
+    expect run_command("-", input: input) == CommandResult { exit_code: 1, stdout }
+  })
+}
+
+test "a switch can be overloaded, and supply breakers and other switches" with scenarios {
+  input = """
+    continuous 80%
+    feeds A B
+    transfer sts 10A from A B
+    breaker pdu 20A from sts
+    breaker rack-b 20A from B
+    transfer ats 20A from rack-b pdu
+    device db 5001mA on pdu rack-b
+    device nas 3A on ats pdu
+    """
+  stdout = """
+    2 breakers, 2 transfer switches and 2 devices. A breaker's limit is 80% of its rating.
+
+    Name      Rating     Limit   Normal    Worst  Headroom  Worst case
+    A              -         -  4.001 A  8.001 A         -  Feed B fails
+    B              -         -  4.001 A  8.001 A         -  Feed A fails
+    sts     10.000 A   8.000 A  4.001 A  8.001 A  -0.001 A  Feed B fails
+    pdu     20.000 A  16.000 A  4.001 A  8.001 A   7.999 A  Feed B fails
+    rack-b  20.000 A  16.000 A  4.001 A  8.001 A   7.999 A  Transfer switch sts fails
+    ats     20.000 A  16.000 A  1.500 A  3.000 A  13.000 A  Transfer switch sts fails
+
+    Feed B fails:
+      OVERLOAD  sts carries 8.001 A, 0.001 A over its limit
+
+    Breaker rack-b fails:
+      OVERLOAD  sts carries 8.001 A, 0.001 A over its limit
+
+    FAIL: 1 overloaded breaker and 0 dark devices, in normal running and 10 single failures.
+
+    """
+  with_tool(() => {
+    expect run_command("-", input: input) == CommandResult { exit_code: 1, stdout }
   })
 }

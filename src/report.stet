@@ -19,9 +19,7 @@ pub fn render(room: Room, audited: Audit) -> Text {
       + "\n"
 
   percent = room.continuous.text().without_trailing_zeros()
-  var report = "{(room.nodes.size - feed_count).with_noun("breaker")} "
-    + "and {room.devices.size.with_noun("device")}. "
-    + "A breaker's limit is {percent}% of its rating.\n\n"
+  var report = "{count_equipment(room)}. A breaker's limit is {percent}% of its rating.\n\n"
   report += unicode.format_table(load_rows(room, audited), alignments)
   spec above = report.bytes
   for at, finding in audited.findings {
@@ -32,6 +30,18 @@ pub fn render(room: Room, audited: Audit) -> Text {
 
   report += "\n{verdict(room, audited)}\n"
   report
+}
+
+fn count_equipment(room: Room) -> Text {
+  claim result.bytes == wording.equipment(room)
+
+  switches = room.nodes.count(node => node.is_switch())
+  var text = (room.nodes.size - feed_count - switches).with_noun("breaker")
+  if switches > 0 {
+    text += ", {switches.with_noun("transfer switch", "transfer switches")}"
+  }
+
+  "{text} and {room.devices.size.with_noun("device")}"
 }
 
 fn load_rows(room: Room, audited: Audit) -> List<List<Text>> {
@@ -73,7 +83,15 @@ fn describe_scenario(room: Room, scenario: Scenario) -> Text {
     :normal => "Normal running"
     :node_fails(id) => {
       node = room.nodes[id]
-      if node.breaker is none { "Feed {node.name} fails" } else { "Breaker {node.name} fails" }
+      kind = if node.breaker is none {
+        "Feed"
+      } else if node.is_switch() {
+        "Transfer switch"
+      } else {
+        "Breaker"
+      }
+
+      "{kind} {node.name} fails"
     }
     :supply_fails(id, cord) => "Power supply {cord.number} of {room.devices[id].name} fails"
   }

@@ -112,8 +112,15 @@ test "each overload has its own excess, and each dark device its own line" {
 fn model_report(room: Room, audited: Audit) -> List<Text> {
   hundredths = room.continuous.units
   percent = "{hundredths / 100}.{(hundredths % 100).zero_pad(2)}".trim_suffix("0").trim_suffix(".0")
+  breakers = room.nodes.count(node => node.breaker is some(breaker) and breaker.backup is none)
+  switches = match room.nodes.size - 2 - breakers {
+    0 => ""
+    1 => ", 1 transfer switch"
+    count => ", {count} transfer switches"
+  }
+
   var lines: List<Text> = [
-    "{(room.nodes.size - 2).with_noun("breaker")} and {room.devices.size.with_noun("device")}. "
+    "{breakers.with_noun("breaker")}{switches} and {room.devices.size.with_noun("device")}. "
       + "A breaker's limit is {percent}% of its rating.",
     "",
     "Name Rating Limit Normal Worst Headroom Worst case",
@@ -158,6 +165,8 @@ fn model_cause(room: Room, scenario: Scenario) -> Text {
   match scenario {
     :normal => "Normal running"
     :node_fails(node) if node < 2 => "Feed {room.nodes[node].name} fails"
+    :node_fails(node) if room.nodes[node].breaker?.backup is not none =>
+      "Transfer switch {room.nodes[node].name} fails"
     :node_fails(node) => "Breaker {room.nodes[node].name} fails"
     :supply_fails(device, :first) => "Power supply 1 of {room.devices[device].name} fails"
     :supply_fails(device, :second) => "Power supply 2 of {room.devices[device].name} fails"

@@ -14,6 +14,8 @@ pub data Breaker { parent: NodeId, rating: Milliamps, backup: NodeId? = none }
 // A point that current flows through. It's a feed if it has no breaker.
 pub data Node { name: Text, breaker: Breaker? = none }
 
+pub fn Node.is_switch(self) -> Bool { @breaker is some(breaker) and breaker.backup is not none }
+
 // Each cord has a power supply of its own, and is given by the breaker that it plugs into.
 pub type Cords = single(NodeId) | dual(NodeId, NodeId)
 pub data Device { name: Text, draw: Milliamps, cords: Cords }

@@ -8,7 +8,12 @@ type Small = Int where 0 <= it <= 60
 type Figure = small(Small) | whole_amps(Small) | large(u32)
 
 // A u8 picks one of the nodes above the line.
-type Entry = breaker(Figure, u8) | single(Figure, u8) | dual(Figure, u8, u8) | nothing
+type Entry =
+  | breaker(Figure, u8)
+  | transfer(Figure, u8, u8)
+  | single(Figure, u8)
+  | dual(Figure, u8, u8)
+  | nothing
 
 // Names that a careless reader could confuse with each other, with a keyword or with a figure.
 table Stem | word: Str {
@@ -54,6 +59,13 @@ pub fn describe(sample: Sample) -> Described {
       breaker = Breaker { rating: figure.milliamps(), parent: Int(pick) % nodes.size }
       words = ["breaker", name, line.spell(breaker.rating), "from", nodes[breaker.parent].name]
       nodes.push(Node { name, breaker })
+    } else if line.entry is :transfer(figure, first, second) {
+      preferred = Int(first) % nodes.size
+      backup = Int(second) % nodes.size
+      breaker = Breaker { rating: figure.milliamps(), parent: preferred, backup }
+      words = ["transfer", name, line.spell(breaker.rating), "from"]
+      words += [nodes[preferred].name, nodes[backup].name]
+      nodes.push(Node { name, breaker })
     } else if plug_in(name, line.entry, nodes.size) is some(device) {
       words = ["device", name, line.spell(device.draw), "on"]
       for outlet in outlets(device) { words.push(nodes[outlet].name) }
@@ -84,7 +96,7 @@ fn plug_in(name: Str, entry: Entry, node_count: Int) -> Device? {
       cords: Cords = :dual(pick_breaker(first, node_count), pick_breaker(second, node_count))
       Device { name, draw: figure.milliamps(), cords }
     }
-    :breaker(_, _) | :nothing => none
+    :breaker(_, _) | :transfer(_, _, _) | :nothing => none
   }
 }
 

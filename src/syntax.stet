@@ -29,11 +29,15 @@ pub spec fn of_kind(statements: [Words], keyword: [u8]) -> List<Words> {
   statements.filter(statement => begins(statement, keyword))
 }
 
+pub spec fn is_breaker_or_switch(statement: Words) -> Bool {
+  begins(statement, "breaker") or begins(statement, "transfer")
+}
+
 pub spec fn is_known(statement: Words) -> Bool {
   statement.is_empty()
     or begins(statement, "continuous")
     or begins(statement, "feeds")
-    or begins(statement, "breaker")
+    or is_breaker_or_switch(statement)
     or begins(statement, "device")
 }
 
@@ -50,12 +54,19 @@ pub spec fn states_feeds(statement: Words, nodes: [Node]) -> Bool {
 }
 
 pub spec fn states_breaker(statement: Words, nodes: [Node], node: Node) -> Bool {
-  [_, name, rating, link, parent] = statement else return false
+  [keyword, name, rating, link, parent, ..] = statement else return false
   breaker = node.breaker else return false
+  has_backup = match breaker.backup {
+    none => keyword == "breaker" and statement.size == 5
+    some(backup) =>
+      keyword == "transfer" and statement.size == 6 and names(nodes, statement[5], backup)
+  }
+
   name == node.name.bytes
     and current.spells(rating, breaker.rating)
     and link == "from"
     and names(nodes, parent, breaker.parent)
+    and has_backup
 }
 
 pub spec fn states_device(statement: Words, nodes: [Node], device: Device) -> Bool {
@@ -108,7 +119,11 @@ pub spec fn match_up(
 ) -> Bool {
   (every statement in statements { is_known(statement) })
     and has_continuous(of_kind(statements, "continuous"), continuous)
-    and has_nodes(of_kind(statements, "feeds"), of_kind(statements, "breaker"), nodes)
+    and has_nodes(
+      of_kind(statements, "feeds"),
+      statements.filter(statement => is_breaker_or_switch(statement)),
+      nodes,
+    )
     and has_devices(of_kind(statements, "device"), nodes, devices)
 }
 

@@ -2,7 +2,7 @@
 // this runs: the claims in report say that its text agrees with it.
 import ./audit { Finding }
 import ./flow { Scenario }
-import ./room { Room, feed_count }
+import ./room { Node, Room, feed_count }
 import ./rules
 
 pub spec fn amps(milliamps: Int) -> [u8] { fixed_point_text(milliamps, 3) + " A" }
@@ -15,19 +15,32 @@ spec fn device_name(room: Room, device: Int) -> [u8] {
   if room.devices.get(device) is some(found) { found.name.bytes } else { [] }
 }
 
-pub spec fn summary(room: Room, percent: [u8]) -> [u8] {
-  counted(room.nodes.size - feed_count, "breaker")
+spec fn has_two_inputs(node: Node) -> Bool { node.breaker?.backup is not none }
+
+pub spec fn equipment(room: Room) -> [u8] {
+  switches = room.nodes.count(node => has_two_inputs(node))
+  switch_count: [u8] = match switches {
+    0 => ""
+    1 => ", " + decimal_with_commas(switches) + " transfer switch"
+    else => ", " + decimal_with_commas(switches) + " transfer switches"
+  }
+
+  counted(room.nodes.size - feed_count - switches, "breaker")
+    + switch_count
     + " and "
     + counted(room.devices.size, "device")
-    + ". A breaker's limit is "
-    + percent
-    + "% of its rating.\n\n"
+}
+
+pub spec fn summary(room: Room, percent: [u8]) -> [u8] {
+  equipment(room) + ". A breaker's limit is " + percent + "% of its rating.\n\n"
 }
 
 pub spec fn cause(room: Room, scenario: Scenario) -> [u8] {
   match scenario {
     :normal => "Normal running"
     :node_fails(node) if node < feed_count => "Feed " + node_name(room, node) + " fails"
+    :node_fails(node) if room.nodes.get(node) is some(found) and has_two_inputs(found) =>
+      "Transfer switch " + node_name(room, node) + " fails"
     :node_fails(node) => "Breaker " + node_name(room, node) + " fails"
     :supply_fails(device, :first) => "Power supply 1 of " + device_name(room, device) + " fails"
     :supply_fails(device, :second) => "Power supply 2 of " + device_name(room, device) + " fails"
