@@ -1,6 +1,7 @@
 // Tries every single failure, and collects what goes wrong.
 import ./current
 import ./flow { Network, Scenario }
+import ./risks
 import ./room { DeviceId, NodeId, Room }
 import ./rules
 
@@ -8,14 +9,21 @@ import ./rules
 pub data Reading { node: NodeId, load: Int }
 
 // What goes wrong in one scenario. A breaker that's overloaded in normal running is listed again
-// only under the failures that add to its load, or else it would be under nearly every one.
+// only under the failures that add to its load, or else it would be under nearly every one. `dark`
+// leaves out the blackouts that are accepted.
 pub data Finding { scenario: Scenario, overloads: List<Reading>, dark: List<DeviceId> }
 
 // A node's highest load, and the first scenario that reaches it.
 pub data Peak { load: Int, scenario: Scenario }
 
-// `normal_loads` and `peaks` have an item for each node.
-pub data Audit { normal_loads: List<Int>, peaks: List<Peak>, findings: List<Finding> }
+// `normal_loads` and `peaks` have an item for each node, and `accepted_failures` has a count for
+// each device.
+pub data Audit {
+  normal_loads: List<Int>,
+  peaks: List<Peak>,
+  findings: List<Finding>,
+  accepted_failures: List<Int>,
+}
 
 pub fn Audit.passes(self) -> Bool { @findings.is_empty() }
 
@@ -48,11 +56,12 @@ pub fn Audit.count_overloaded(self, room: Room) -> Int {
 // Counts a device once, however many failures leave it dark.
 pub fn Audit.count_dark(self, room: Room) -> Int {
   proved require @has_findings_of(room)
-  claim result == range_list(0, room.devices.size).count(device => rules.is_ever_dark(room, device))
+  claim result
+    == range_list(0, room.devices.size).count(device => rules.counts_as_dark(room, device))
 
   listed = @findings.flat_map(finding => finding.dark)
   prove every device in 0..room.devices.size {
-    listed.has(device) == rules.is_ever_dark(room, device)
+    listed.has(device) == rules.counts_as_dark(room, device)
   }
 
   count_distinct(listed, room.devices.size)
@@ -121,7 +130,7 @@ spec fn must_list(room: Room, scenario: Scenario, node: Int) -> Bool {
 
 spec fn must_report(room: Room, scenario: Scenario) -> Bool {
   (any node in 0..room.nodes.size { must_list(room, scenario, node) })
-    or any device in 0..room.devices.size { not rules.is_powered(room, scenario, device) }
+    or any device in 0..room.devices.size { rules.is_unaccepted_blackout(room, scenario, device) }
 }
 
 // Says that a finding has all that goes wrong in its scenario, and nothing else.
@@ -140,7 +149,7 @@ pub spec fn is_accurate(room: Room, finding: Finding) -> Bool {
 
   dark_is_exact = every device: DeviceId {
     finding.dark.has(device)
-      == (device < room.devices.size and not rules.is_powered(room, scenario, device))
+      == (device < room.devices.size and rules.is_unaccepted_blackout(room, scenario, device))
   }
 
   overloads_are_real and none_is_missed and dark_is_exact
@@ -176,8 +185,17 @@ pub spec fn Audit.has_loads_of(self, room: Room) -> Bool {
     }
 }
 
+pub spec fn Audit.has_risks_of(self, room: Room) -> Bool {
+  @accepted_failures.size == room.devices.size and every device, count in @accepted_failures {
+    count == rules.accepted_failure_count(room, device)
+  }
+}
+
 pub spec fn Audit.is_true_of(self, room: Room) -> Bool {
-  @passes() == rules.passes(room) and @has_findings_of(room) and @has_loads_of(room)
+  @passes() == rules.passes(room)
+    and @has_findings_of(room)
+    and @has_loads_of(room)
+    and @has_risks_of(room)
 }
 
 pub fn run(room: Room) -> Audit {
@@ -185,6 +203,7 @@ pub fn run(room: Room) -> Audit {
   claim result.passes() == rules.passes(room)
   claim result.has_findings_of(room)
   claim result.has_loads_of(room)
+  claim result.has_risks_of(room)
 
   // Nobody approves a room in which an unrounded load could exceed an unrounded limit.
   claim if result.passes() {
@@ -232,7 +251,9 @@ pub fn run(room: Room) -> Audit {
   // An overload that a failure doesn't raise is there in normal running too, so it isn't missed.
   prove if findings.is_empty() { not must_report(room, :normal) }
   prove if not findings.is_empty() { not rules.survives(room, findings[0].scenario) }
-  Audit { normal_loads, peaks, findings }
+  accepted_failures =
+    List.filled_by(room.devices.size, device => risks.count_accepted_failures(room, device))
+  Audit { normal_loads, peaks, findings, accepted_failures }
 }
 
 fn examine(network: Network, scenario: Scenario, readings: [Reading]) -> Finding? {
@@ -245,6 +266,7 @@ fn examine(network: Network, scenario: Scenario, readings: [Reading]) -> Finding
 
   overloads = readings.filter(reading => is_over_limit(network.room, reading))
   dark = network.dark_devices(scenario)
+    .filter(device => not risks.is_accepted(network.room, scenario, device))
   if overloads.is_empty() and dark.is_empty() { return none }
   prove if not dark.is_empty() { dark.has(dark[0]) }
   prove if not overloads.is_empty() { must_list(network.room, scenario, overloads[0].node) }

@@ -92,6 +92,20 @@ fn model_outcome(room: Room, scenario: Scenario) -> Outcome {
   Outcome { loads, dark }
 }
 
+fn model_accepts(room: Room, scenario: Scenario, device: DeviceId) -> Bool {
+  top = room.devices[device].accepted_up_to else return false
+  var is_covered = List<Bool>()
+  for id, node in room.nodes {
+    is_covered.push(id == top or model_inputs(node).any(input => is_covered[input]))
+  }
+
+  match scenario {
+    :normal => false
+    :node_fails(node) => is_covered[node]
+    :supply_fails(failed, _) => failed == device
+  }
+}
+
 fn rounded_up(load: F64) -> Int {
   load.ceil().to_int() else panic("the model's loads are small")
 }
@@ -105,7 +119,7 @@ fn model_audit(room: Room) -> Audit {
 
   normal = model_outcome(room, :normal).loads
   var peaks = List.filled(room.nodes.size, Peak { load: 0, scenario: :normal })
-  var findings = List<Finding>()
+  var findings = List<Finding>(), accepted_failures = List.filled(room.devices.size, 0)
   for scenario in tried {
     outcome = model_outcome(room, scenario)
     var overloads = List<Reading>()
@@ -119,12 +133,19 @@ fn model_audit(room: Room) -> Audit {
       }
     }
 
-    if overloads.size + outcome.dark.size > 0 {
-      findings.push(Finding { scenario, overloads, dark: outcome.dark })
+    var dark = List<DeviceId>()
+    for device in outcome.dark {
+      if model_accepts(room, scenario, device) {
+        accepted_failures[device] += 1
+      } else {
+        dark.push(device)
+      }
     }
+
+    if overloads.size + dark.size > 0 { findings.push(Finding { scenario, overloads, dark }) }
   }
 
-  Audit { normal_loads: normal.map(rounded_up), peaks, findings }
+  Audit { normal_loads: normal.map(rounded_up), peaks, findings, accepted_failures }
 }
 
 // With small numbers, loads often land on a limit or just beside it.
@@ -135,6 +156,7 @@ test "the audit matches a slow model" (
   continuous: current.Percent,
   breakers: List<(u8, Rating, u8?)>,
   plugs: List<(Draw, u8, u8?)>,
+  sign_offs: List<u8?>,
 ) {
   var nodes: List<Node> = [Node { name: "A" }, Node { name: "B" }]
   for (parent, rating, other) in breakers {
@@ -153,6 +175,20 @@ test "the audit matches a slow model" (
     devices.push(Device { name: "", draw, cords })
   }
 
-  room = Room(continuous, nodes, devices)
-  expect run(room) == model_audit(room)
+  unsigned = Room(continuous, nodes, devices)
+  expect run(unsigned) == model_audit(unsigned)
+
+  // A device is signed off up to any one of the nodes whose failure leaves it dark.
+  for id, edit device in devices {
+    some(some(pick)) = sign_offs.get(id) else continue
+    var tops = List<NodeId>()
+    for node in 0..nodes.size {
+      if model_outcome(unsigned, :node_fails(node)).dark.has(id) { tops.push(node) }
+    }
+
+    if not tops.is_empty() { device.accepted_up_to = tops[Int(pick) % tops.size] }
+  }
+
+  signed = Room(continuous, nodes, devices)
+  expect run(signed) == model_audit(signed)
 }

@@ -24,7 +24,7 @@ fn is_live(room: Room, scenario: Scenario, device: DeviceId, cord: Cord) -> Bool
   }
 }
 
-fn is_dark(room: Room, scenario: Scenario, device: DeviceId) -> Bool {
+pub fn is_dark(room: Room, scenario: Scenario, device: DeviceId) -> Bool {
   claim result == not rules.is_powered(room, scenario, device)
 
   not is_live(room, scenario, device, :first) and not is_live(room, scenario, device, :second)

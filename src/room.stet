@@ -18,7 +18,10 @@ pub fn Node.is_switch(self) -> Bool { @breaker is some(breaker) and breaker.back
 
 // Each cord has a power supply of its own, and is given by the breaker that it plugs into.
 pub type Cords = single(NodeId) | dual(NodeId, NodeId)
-pub data Device { name: Text, draw: Milliamps, cords: Cords }
+
+// `accepted_up_to` is the highest node whose failure may leave the device dark, if that risk has
+// been signed off.
+pub data Device { name: Text, draw: Milliamps, cords: Cords, accepted_up_to: NodeId? = none }
 
 pub table Cord | number: Int {
   first        | 1
@@ -53,6 +56,15 @@ pub fn Device.plugs_within(self, node_count: Int) -> Bool {
   }
 }
 
+// A sign-off is stale unless the failure that it names cuts off every cord.
+pub spec fn Device.has_stale_sign_off(self, nodes: [Node]) -> Bool {
+  top = @accepted_up_to else return false
+  match @cords {
+    :single(only) => not is_cut_off(nodes, top, only)
+    :dual(first, second) => not (is_cut_off(nodes, top, first) and is_cut_off(nodes, top, second))
+  }
+}
+
 pub type Room {
   pub readonly continuous: Percent,
   pub readonly nodes: List<Node>,
@@ -63,8 +75,11 @@ pub type Room {
     and every id, node in nodes { node.fits_at(id) }
     and every device in devices { device.plugs_within(nodes.size) }
   claim @lifelines.are_true_of(@nodes) and @lifelines.next.size == @nodes.size
+  claim every device in @devices { not device.has_stale_sign_off(@nodes) }
 
 pub fn Room.new(continuous: Percent, take nodes: List<Node>, take devices: List<Device>) -> Room {
+  proved require every device in devices { not device.has_stale_sign_off(nodes) }
+
   var lifelines = Lifelines()
   lifelines.catch_up(nodes)
 

@@ -1,7 +1,7 @@
 // The spec's rules, stated in the slow and obvious way. None of this runs: the claims in flow and
 // audit say that their answers agree with it.
 import ./flow { Scenario }
-import ./room { Breaker, Cord, Device, NodeId, Room }
+import ./room { Breaker, Cord, Device, DeviceId, NodeId, Room }
 
 // Any feed, breaker, transfer switch or power supply in the room can fail.
 pub spec fn can_happen(room: Room, scenario: Scenario) -> Bool {
@@ -52,6 +52,49 @@ pub spec fn is_live(room: Room, scenario: Scenario, device: Int, cord: Cord) -> 
 
 pub spec fn is_powered(room: Room, scenario: Scenario, device: Int) -> Bool {
   is_live(room, scenario, device, :first) or is_live(room, scenario, device, :second)
+}
+
+// A switch is below both of its inputs, whichever it's drawing from.
+pub spec fn is_at_or_below(room: Room, node: Int, top: Int) -> Bool {
+  decreases node
+  claim if result { top <= node }
+
+  if node == top { return true }
+  breaker = room.nodes.get(node)?.breaker else return false
+  is_at_or_below(room, breaker.parent, top)
+    or (breaker.backup is some(backup) and is_at_or_below(room, backup, top))
+}
+
+// Says that a device's `accept` line describes this failure.
+pub spec fn is_signed_off(room: Room, scenario: Scenario, device: Int) -> Bool {
+  top = room.devices.get(device)?.accepted_up_to else return false
+  match scenario {
+    :normal => false
+    :node_fails(node) => is_at_or_below(room, node, top)
+    :supply_fails(failed_device, _) => failed_device == device
+  }
+}
+
+pub spec fn is_accepted_blackout(room: Room, scenario: Scenario, device: Int) -> Bool {
+  not is_powered(room, scenario, device) and is_signed_off(room, scenario, device)
+}
+
+pub spec fn is_unaccepted_blackout(room: Room, scenario: Scenario, device: Int) -> Bool {
+  not is_powered(room, scenario, device) and not is_signed_off(room, scenario, device)
+}
+
+// Counts the single failures in which a device goes dark by agreement. Those of other devices'
+// power supplies are never signed off.
+pub spec fn accepted_failure_count(room: Room, device: DeviceId) -> Int {
+  range_list(0, room.nodes.size)
+      .count(node => is_accepted_blackout(room, :node_fails(node), device))
+    + (if is_accepted_blackout(room, :supply_fails(device, :first), device) { 1 } else { 0 })
+    + (if has_cord(room, device, :second)
+        and is_accepted_blackout(room, :supply_fails(device, :second), device) {
+          1
+        } else {
+          0
+        })
 }
 
 // This and the loads below are doubled, and so they're exact.
@@ -124,15 +167,15 @@ pub spec fn is_ever_overloaded(room: Room, node: Int) -> Bool {
   }
 }
 
-pub spec fn is_ever_dark(room: Room, device: Int) -> Bool {
+pub spec fn counts_as_dark(room: Room, device: Int) -> Bool {
   any scenario: Scenario {
-    can_happen(room, scenario) and not is_powered(room, scenario, device)
+    can_happen(room, scenario) and is_unaccepted_blackout(room, scenario, device)
   }
 }
 
 pub spec fn survives(room: Room, scenario: Scenario) -> Bool {
   (every node in 0..room.nodes.size { not is_overloaded(room, scenario, node) })
-    and every device in 0..room.devices.size { is_powered(room, scenario, device) }
+    and every device in 0..room.devices.size { not is_unaccepted_blackout(room, scenario, device) }
 }
 
 pub spec fn passes(room: Room) -> Bool {

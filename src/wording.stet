@@ -109,7 +109,7 @@ pub spec fn verdict(room: Room) -> [u8] {
   }
 
   breakers = range_list(0, room.nodes.size).count(node => rules.is_ever_overloaded(room, node))
-  devices = range_list(0, room.devices.size).count(device => rules.is_ever_dark(room, device))
+  devices = range_list(0, room.devices.size).count(device => rules.counts_as_dark(room, device))
   "FAIL: "
     + counted(breakers, "overloaded breaker")
     + " and "
