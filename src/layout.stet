@@ -1,6 +1,7 @@
 // Reads the file that describes a room. README.md gives the format.
 import ./current { Milliamps, Percent }
-import ./room { Breaker, Cords, Device, Node, NodeId, Room }
+import ./lifelines { Lifelines }
+import ./room { Breaker, Cords, Device, DeviceId, Node, NodeId, Room }
 import ./syntax { Words }
 
 pub table Statement | form: Str {
@@ -9,6 +10,7 @@ pub table Statement | form: Str {
   breaker           | "breaker NAME RATING from PARENT"
   transfer          | "transfer NAME RATING from PREFERRED BACKUP"
   device            | "device NAME DRAW on BREAKER [BREAKER]"
+  accept            | "accept DEVICE up to NAME"
 }
 
 pub type Problem =
@@ -25,6 +27,9 @@ pub type Problem =
   | unknown_source(Text)
   | plugged_into_feed(Text)
   | too_much_draw
+  | unknown_device(Text)
+  | accepted_twice(Text)
+  | stale_sign_off(device: Text, top: Text)
 
 // `line` is none if the problem is with the file as a whole.
 pub data Mistake { line: Int?, problem: Problem }
@@ -111,15 +116,21 @@ type Draft {
   devices: List<Device> = [],
   names: Map<Text, Named> = Map(),
   total_draw: Milliamps = 0,
+  lifelines: Lifelines = Lifelines(),  // Only an `accept` line brings these up to date.
 }
   claim every id, node in @nodes { @names.get(node.name) == :node(id) }
-  claim every device in @devices { @names.get(device.name) == :device }
+  claim every id, device in @devices { @names.get(device.name) == :device(id) }
   claim @devices.all_distinct(device => device.name)
   claim every name, named in @names {
-    if named is :node(id) { syntax.names(@nodes, name, id) }
+    match named {
+      :node(id) => syntax.names(@nodes, name, id)
+      :device(id) => id < @devices.size and @devices[id].name == name
+    }
   }
+  claim @lifelines.are_true_of(@nodes)
+  claim every device in @devices { not device.has_stale_sign_off(@nodes) }
 
-type Named = node(NodeId) | device
+type Named = node(NodeId) | device(DeviceId)
 
 spec fn Draft.matches(self, statements: [Words]) -> Bool {
   syntax.match_up(statements, @continuous, @nodes, @devices)
@@ -149,6 +160,13 @@ spec fn Draft.follows(self, before: Draft, statement: Words) -> Bool {
     @devices.last() is some(device)
       and @devices == before.devices + [device]
       and syntax.states_device(statement, @nodes, device)
+      and device.accepted_up_to is none
+  } else if syntax.begins(statement, "accept") {
+    any id, device in @devices {
+      @devices == before.devices.with_item_at(id, device)
+        and before.devices.get(id) == Device { ..device, accepted_up_to: none }
+        and syntax.states_sign_off(statement, @nodes, device)
+    }
   } else {
     @devices == before.devices
   }
@@ -180,6 +198,7 @@ fn Draft.add_line(edit self, line: [u8]) {
     ["device", name, draw, "on", first, second] => {
       @add_device(name, draw, :dual(@outlet(first), @outlet(second)))
     }
+    ["accept", device, "up", "to", top] => @add_sign_off(device, top)
     [keyword, ..] => {
       statement = Statement.from_name(keyword) else fail Problem.unknown_statement(keyword)
       fail Problem.malformed(statement)
@@ -224,11 +243,28 @@ fn Draft.add_node(edit self, take node: Node) {
 fn Draft.add_device(edit self, name: Str, draw: Str, cords: Cords) {
   device = Device { name, draw: milliamps(draw), cords }
   @check_name(name)
-  @names[name] = :device
+  @names[name] = :device(@devices.size)
 
   // No load is ever above the total draw, so this keeps the audit's sums from overflowing.
   @total_draw = Milliamps.of(@total_draw + device.draw) else fail Problem.too_much_draw
   @devices.push(device)
+}
+
+// No later line can rewire a device, so this is the place to check that it really can go dark.
+fn Draft.add_sign_off(edit self, name: Str, top_name: Str) {
+  some(:device(id)) = @names.get(name) else fail Problem.unknown_device(name)
+  top = @source(top_name)
+  if @devices[id].accepted_up_to is not none { fail Problem.accepted_twice(name) }
+
+  @lifelines.catch_up(@nodes)
+  goes_dark = match @devices[id].cords {
+    :single(only) => @lifelines.cuts_off(@nodes, top, only)
+    :dual(first, second) =>
+      @lifelines.cuts_off(@nodes, top, first) and @lifelines.cuts_off(@nodes, top, second)
+  }
+
+  if not goes_dark { fail Problem.stale_sign_off(name, top_name) }
+  @devices[id].accepted_up_to = top
 }
 
 fn Draft.check_name(self, name: Str) {
@@ -265,7 +301,7 @@ fn Problem.message(self) -> Text {
     :not_utf8 => "this isn't UTF-8 text"
     :stray_line_break => "there's a line break here other than LF or CR LF"
     :unknown_statement(word) =>
-      "expected continuous, feeds, breaker, transfer or device, but found `{word}`"
+      "expected continuous, feeds, breaker, transfer, device or accept, but found `{word}`"
     :malformed(statement) => "expected `{statement.form}`"
     :repeated(statement) => "there's already a `{statement.name}` line"
     :missing(statement) => "the file needs a line `{statement.form}`"
@@ -281,5 +317,9 @@ fn Problem.message(self) -> Text {
       "no feed, breaker or transfer switch named `{name}` comes before this line"
     :plugged_into_feed(name) => "`{name}` is a feed, and a device has to plug into a breaker"
     :too_much_draw => "the draws add up to more than {current.max_milliamps}mA"
+    :unknown_device(name) => "no device named `{name}` comes before this line"
+    :accepted_twice(name) => "there's already an `accept` line for `{name}`"
+    :stale_sign_off(device, top) =>
+      "`{device}` doesn't go dark when `{top}` fails, so there's no such risk to accept"
   }
 }

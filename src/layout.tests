@@ -17,6 +17,7 @@ test "every kind of line is read" {
     device web 1.25A on panel pdu#2
     device kvm 0A on pdu#2 #panel
     transfer ats 15A from pdu#2 A
+    accept kvm up to panel
     continuous 62.5%
     """
   parsed = parse(file)
@@ -30,7 +31,7 @@ test "every kind of line is read" {
   ]
   expect parsed.devices == [
     Device { name: "web", draw: 1250, cords: :dual(2, 3) },
-    Device { name: "kvm", draw: 0, cords: :single(3) },
+    Device { name: "kvm", draw: 0, cords: :single(3), accepted_up_to: 2 },
   ]
 }
 
@@ -55,7 +56,7 @@ test "a wrong line is refused, with its number" {
   cases: List<(Text, Text)> = [
     (
       "server s 1A on a",
-      "expected continuous, feeds, breaker, transfer or device, but found `server`",
+      "expected continuous, feeds, breaker, transfer, device or accept, but found `server`",
     ),
     ("feeds C", "expected `feeds NAME NAME`"),
     ("breaker b 20 A from B", "expected `breaker NAME RATING from PARENT`"),
@@ -92,6 +93,47 @@ test "a device can't be listed twice, or supply anything" {
   expect complaint(file + "device s 1A on a") == "line 5: the name `s` is already taken"
   expect complaint(file + each("device t 1A on s", "breaker t 1A from s", "transfer t 1A from a s"))
     == "line 5: no feed, breaker or transfer switch named `s` comes before this line"
+}
+
+test "a sign-off has to name a device, and a failure that leaves it dark" {
+  file = start + """
+    transfer ats 15A from a B
+    device kvm 1A on ats
+    device web 1A on a ats
+    device tape 1A on a
+    accept tape up to a
+
+    """
+  no_risk = "fails, so there's no such risk to accept"
+  no_source = "no feed, breaker or transfer switch named"
+  cases: List<(Text, Text)> = [
+    ("accept kvm", "expected `accept DEVICE up to NAME`"),
+    ("accept kvm up to ats a", "expected `accept DEVICE up to NAME`"),
+    ("accept a up to A", "no device named `a` comes before this line"),
+    ("accept new up to a\ndevice new 1A on a", "no device named `new` comes before this line"),
+    ("accept kvm up to kvm", "{no_source} `kvm` comes before this line"),
+    ("accept kvm up to b\nbreaker b 1A from B", "{no_source} `b` comes before this line"),
+    ("accept tape up to A", "there's already an `accept` line for `tape`"),
+    ("accept kvm up to a", "`kvm` doesn't go dark when `a` {no_risk}"),
+    ("accept kvm up to B\nnonsense", "`kvm` doesn't go dark when `B` {no_risk}"),
+    ("accept web up to a", "`web` doesn't go dark when `a` {no_risk}"),
+    ("accept web up to ats", "`web` doesn't go dark when `ats` {no_risk}"),
+  ]
+  for (line, message) in cases { expect complaint(file + line) == "line 9: {message}" }
+}
+
+test "a sign-off is refused exactly if its failure leaves the device powered" (sample: Sample) {
+  described = samples.describe(sample)
+  nodes = described.room.nodes
+  device = described.room.devices.last_where(listed => listed.accepted_up_to is none) else return
+  for top, node in nodes {
+    answer = complaint("{described.file()}\naccept {device.name} up to {node.name}")
+    if samples.goes_dark(nodes, device, top) {
+      expect answer == "accepted"
+    } else {
+      expect answer.starts_with("line {described.lines.size + 1}: `{device.name}` doesn't go dark")
+    }
+  }
 }
 
 test "the fraction and the feeds have no defaults" {
@@ -137,6 +179,7 @@ table Slip      | line: Str {
   third_input   | "transfer new 1A from A B A"
   own_backup    | "transfer new 1A from A new"
   feed_name     | "breaker B 1A from A"
+  no_device     | "accept new up to A"
   third_feed    | "feeds C D E"
   no_percent    | "continuous 80"
   hidden_device | "# note\rdevice new 1A on pdu pdu"

@@ -140,3 +140,143 @@ test "a switch can be overloaded, and supply breakers and other switches" with s
     expect run_command("-", input: input) == CommandResult { exit_code: 1, stdout }
   })
 }
+
+test "a room passes once its blackouts are accepted" with scenarios {
+  input = """
+    continuous 80%
+    feeds A B
+    breaker rack-a 20A from A
+    breaker rack-b 20A from B
+    transfer ats 15A from rack-a rack-b
+    device web 6A on rack-a rack-b
+    device kvm 2A on ats
+    device mgmt 250mA on rack-b
+    accept mgmt up to B
+    accept kvm up to ats
+    """
+  stdout = """
+    2 breakers, 1 transfer switch and 3 devices. A breaker's limit is 80% of its rating.
+
+    Name      Rating     Limit   Normal    Worst  Headroom  Worst case
+    A              -         -  5.000 A  8.000 A         -  Feed B fails
+    B              -         -  3.250 A  8.250 A         -  Feed A fails
+    rack-a  20.000 A  16.000 A  5.000 A  8.000 A   8.000 A  Feed B fails
+    rack-b  20.000 A  16.000 A  3.250 A  8.250 A   7.750 A  Feed A fails
+    ats     15.000 A  12.000 A  2.000 A  2.000 A  10.000 A  Normal running
+
+    Accepted risks:
+      ACCEPTED  kvm goes dark in 2 failures, up to ats
+      ACCEPTED  mgmt goes dark in 3 failures, up to B
+
+    PASS: no overloaded breakers and no dark devices, apart from 2 accepted risks, in normal running and 9 single failures.
+
+    """
+  with_tool(() => {
+    expect run_command("-", input: input) == CommandResult { stdout }
+  })
+}
+
+test "an accepted risk hides no overload" with scenarios {
+  input = """
+    continuous 80%
+    feeds A B
+    breaker rack-a 30A from A
+    breaker rack-b 20A from B
+    transfer ats 15A from rack-a rack-b
+    device web 12A on rack-a rack-b
+    device tape 4001mA on ats
+    accept tape up to ats
+    """
+  stdout = """
+    2 breakers, 1 transfer switch and 2 devices. A breaker's limit is 80% of its rating.
+
+    Name      Rating     Limit    Normal     Worst  Headroom  Worst case
+    A              -         -  10.001 A  16.001 A         -  Feed B fails
+    B              -         -   6.000 A  16.001 A         -  Feed A fails
+    rack-a  30.000 A  24.000 A  10.001 A  16.001 A   7.999 A  Feed B fails
+    rack-b  20.000 A  16.000 A   6.000 A  16.001 A  -0.001 A  Feed A fails
+    ats     15.000 A  12.000 A   4.001 A   4.001 A   7.999 A  Normal running
+
+    Feed A fails:
+      OVERLOAD  rack-b carries 16.001 A, 0.001 A over its limit
+
+    Breaker rack-a fails:
+      OVERLOAD  rack-b carries 16.001 A, 0.001 A over its limit
+
+    Accepted risks:
+      ACCEPTED  tape goes dark in 2 failures, up to ats
+
+    FAIL: 1 overloaded breaker and 0 dark devices, apart from 1 accepted risk, in normal running and 8 single failures.
+
+    """
+  with_tool(() => {
+    expect run_command("-", input: input) == CommandResult { exit_code: 1, stdout }
+  })
+}
+
+test "a blackout above the sign-off still fails the layout" with scenarios {
+  input = """
+    continuous 80%
+    feeds A B
+    breaker panel-a 60A from A
+    breaker rack1-a 20A from panel-a
+    breaker rack2-a 20A from panel-a
+    transfer ats 15A from rack1-a rack2-a  # both inputs are on side A
+    device kvm 2A on ats
+    accept kvm up to ats
+    device fw 1A on ats
+    accept fw up to panel-a
+    """
+  stdout = """
+    3 breakers, 1 transfer switch and 2 devices. A breaker's limit is 80% of its rating.
+
+    Name       Rating     Limit   Normal    Worst  Headroom  Worst case
+    A               -         -  3.000 A  3.000 A         -  Normal running
+    B               -         -  0.000 A  0.000 A         -  Normal running
+    panel-a  60.000 A  48.000 A  3.000 A  3.000 A  45.000 A  Normal running
+    rack1-a  20.000 A  16.000 A  3.000 A  3.000 A  13.000 A  Normal running
+    rack2-a  20.000 A  16.000 A  0.000 A  3.000 A  13.000 A  Breaker rack1-a fails
+    ats      15.000 A  12.000 A  3.000 A  3.000 A   9.000 A  Normal running
+
+    Feed A fails:
+      DARK      kvm
+      DARK      fw
+
+    Breaker panel-a fails:
+      DARK      kvm
+
+    Accepted risks:
+      ACCEPTED  kvm goes dark in 2 failures, up to ats
+      ACCEPTED  fw goes dark in 3 failures, up to panel-a
+
+    FAIL: 0 overloaded breakers and 2 dark devices, apart from 2 accepted risks, in normal running and 8 single failures.
+
+    """
+  with_tool(() => {
+    expect run_command("-", input: input) == CommandResult { exit_code: 1, stdout }
+  })
+}
+
+test "a stale or second sign-off, or a switch with one input, gets no verdict" with scenarios {
+  start = "continuous 80%\nfeeds A B\nbreaker rack-a 20A from A\nbreaker rack-b 20A from B\n"
+  cases: List<(Text, Text)> = [
+    (
+      "transfer ats 15A from rack-a rack-b\ndevice kvm 2A on ats\naccept kvm up to A\n",
+      "line 7: `kvm` doesn't go dark when `A` fails, so there's no such risk to accept",
+    ),
+    (
+      "device mgmt 250mA on rack-a\naccept mgmt up to rack-a\n\naccept mgmt up to A\n",
+      "line 8: there's already an `accept` line for `mgmt`",
+    ),
+    (
+      "transfer ats 15A from rack-a\ndevice kvm 2A on ats\n",
+      "line 5: expected `transfer NAME RATING from PREFERRED BACKUP`",
+    ),
+  ]
+  with_tool(() => {
+    for (rest, message) in cases {
+      expect run_command("-", input: start + rest)
+        == CommandResult { exit_code: 2, stderr: "rack-audit: {message}\n" }
+    }
+  })
+}

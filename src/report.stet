@@ -1,4 +1,5 @@
-// Writes an audit for people to read: each node's loads, what goes wrong, and the verdict.
+// Writes an audit for people to read: each node's loads, what goes wrong, the risks that are
+// accepted, and the verdict.
 import unicode
 import ./audit { Audit, Finding, Reading }
 import ./current
@@ -14,6 +15,7 @@ pub fn render(room: Room, audited: Audit) -> Text {
     == wording.summary(room, room.continuous.text().without_trailing_zeros())
       + unicode.format_table(load_rows(room, audited), alignments).bytes
       + wording.sections(room, audited.findings)
+      + wording.accepted_risks(room)
       + "\n"
       + wording.verdict(room)
       + "\n"
@@ -28,6 +30,7 @@ pub fn render(room: Room, audited: Audit) -> Text {
     report += "\n{describe_finding(room, finding)}"
   }
 
+  report += describe_risks(room, audited)
   report += "\n{verdict(room, audited)}\n"
   report
 }
@@ -129,12 +132,33 @@ fn describe_overload(room: Room, overload: Reading) -> Text {
     + "{current.format(overload.load - limit)} over its limit"
 }
 
+fn describe_risks(room: Room, audited: Audit) -> Text {
+  proved require audited.has_risks_of(room)
+  claim result.bytes == wording.accepted_risks(room)
+
+  if room.count_sign_offs() == 0 { return "" }
+  var text = "\nAccepted risks:\n"
+  spec heading = text.bytes
+  for id, device in room.devices {
+    invariant text.bytes
+      == heading + range_list(0, id).flat_map(listed => wording.accepted_line(room, listed))
+
+    top = device.accepted_up_to else continue
+    failures = audited.accepted_failures[id].with_noun("failure")
+    text += "  ACCEPTED  {device.name} goes dark in {failures}, up to {room.nodes[top].name}\n"
+  }
+
+  text
+}
+
 fn verdict(room: Room, audited: Audit) -> Text {
   proved require audited.is_true_of(room)
   claim result.bytes == wording.verdict(room)
 
   failures = audit.scenarios(room).count(scenario => scenario != :normal)
-  scope = "in normal running and {failures.with_noun("single failure")}"
+  sign_offs = room.count_sign_offs()
+  exception = if sign_offs > 0 { "apart from {sign_offs.with_noun("accepted risk")}, " } else { "" }
+  scope = "{exception}in normal running and {failures.with_noun("single failure")}"
   if audited.passes() {
     return "PASS: no overloaded breakers and no dark devices, {scope}."
   }

@@ -139,6 +139,13 @@ fn model_report(room: Room, audited: Audit) -> List<Text> {
     for device in finding.dark { lines.push("DARK {room.devices[device].name}") }
   }
 
+  for id, device in room.devices {
+    top = device.accepted_up_to else continue
+    if not lines.has("Accepted risks:") { lines += ["", "Accepted risks:"] }
+    failures = audited.accepted_failures[id].with_noun("failure")
+    lines.push("ACCEPTED {device.name} goes dark in {failures}, up to {room.nodes[top].name}")
+  }
+
   lines + ["", model_verdict(room, audited)]
 }
 
@@ -175,13 +182,14 @@ fn model_cause(room: Room, scenario: Scenario) -> Text {
 
 // It counts the overloaded breakers from the table, so the two have to agree.
 fn model_verdict(room: Room, audited: Audit) -> Text {
-  var overloaded = 0, dark = 0, failures = room.nodes.size
+  var overloaded = 0, dark = 0, accepted = 0, failures = room.nodes.size
   for node in 2..room.nodes.size {
     if audited.peaks[node].load > model_limit(room, node) { overloaded += 1 }
   }
 
   for id, device in room.devices {
     if audited.findings.any(finding => finding.dark.has(id)) { dark += 1 }
+    if device.accepted_up_to is not none { accepted += 1 }
     failures += samples.outlets(device).size
   }
 
@@ -191,7 +199,8 @@ fn model_verdict(room: Room, audited: Audit) -> Text {
     "FAIL: {overloaded.with_noun("overloaded breaker")} and {dark.with_noun("dark device")}"
   }
 
-  "{counts}, in normal running and {failures.with_noun("single failure")}."
+  risks = if accepted == 0 { "" } else { " apart from {accepted.with_noun("accepted risk")}," }
+  "{counts},{risks} in normal running and {failures.with_noun("single failure")}."
 }
 
 test "every word of the report matches a plain model" (sample: Sample) {

@@ -87,6 +87,10 @@ pub fn Room.new(continuous: Percent, take nodes: List<Node>, take devices: List<
   Room { continuous, nodes, devices, lifelines }
 }
 
+pub fn Room.count_sign_offs(self) -> Int {
+  @devices.count(device => device.accepted_up_to is not none)
+}
+
 // Returns the most that a breaker may carry continuously, or none for a feed.
 pub fn Room.limit(self, node: NodeId) -> Milliamps? {
   require node < @nodes.size

@@ -7,12 +7,13 @@ import ./room { Breaker, Cords, Device, Node, NodeId, Room, feed_count }
 type Small = Int where 0 <= it <= 60
 type Figure = small(Small) | whole_amps(Small) | large(u32)
 
-// A u8 picks one of the nodes above the line.
+// A u8 picks one of the nodes above the line, or first a device, for `accept`.
 type Entry =
   | breaker(Figure, u8)
   | transfer(Figure, u8, u8)
   | single(Figure, u8)
   | dual(Figure, u8, u8)
+  | accept(u8, u8)
   | nothing
 
 // Names that a careless reader could confuse with each other, with a keyword or with a figure.
@@ -66,6 +67,12 @@ pub fn describe(sample: Sample) -> Described {
       words = ["transfer", name, line.spell(breaker.rating), "from"]
       words += [nodes[preferred].name, nodes[backup].name]
       nodes.push(Node { name, breaker })
+    } else if line.entry is :accept(device_pick, top_pick) and not devices.is_empty() {
+      edit device = devices[Int(device_pick) % devices.size]
+      if device.accepted_up_to is none and pick_top(top_pick, nodes, device) is some(top) {
+        words = ["accept", device.name, "up", "to", nodes[top].name]
+        device.accepted_up_to = top
+      }
     } else if plug_in(name, line.entry, nodes.size) is some(device) {
       words = ["device", name, line.spell(device.draw), "on"]
       for outlet in outlets(device) { words.push(nodes[outlet].name) }
@@ -96,12 +103,37 @@ fn plug_in(name: Str, entry: Entry, node_count: Int) -> Device? {
       cords: Cords = :dual(pick_breaker(first, node_count), pick_breaker(second, node_count))
       Device { name, draw: figure.milliamps(), cords }
     }
-    :breaker(_, _) | :transfer(_, _, _) | :nothing => none
+    :breaker(_, _) | :transfer(_, _, _) | :accept(_, _) | :nothing => none
   }
 }
 
 fn pick_breaker(pick: u8, node_count: Int) -> NodeId {
   feed_count + Int(pick) % (node_count - feed_count)
+}
+
+// Picks one of the nodes whose failure leaves a device dark, if there are any.
+fn pick_top(pick: u8, nodes: [Node], device: Device) -> NodeId? {
+  var tops = List<NodeId>()
+  for node in 0..nodes.size {
+    if goes_dark(nodes, device, node) { tops.push(node) }
+  }
+
+  if tops.is_empty() { none } else { tops[Int(pick) % tops.size] }
+}
+
+pub fn goes_dark(nodes: [Node], device: Device, failed: NodeId) -> Bool {
+  var has_power = List<Bool>()
+  for id, node in nodes {
+    is_supplied = match node.breaker {
+      none => true
+      some(breaker) =>
+        has_power[breaker.parent] or (breaker.backup is some(other) and has_power[other])
+    }
+
+    has_power.push(is_supplied and id != failed)
+  }
+
+  not outlets(device).any(outlet => has_power[outlet])
 }
 
 pub fn outlets(device: Device) -> List<NodeId> {

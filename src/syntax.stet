@@ -39,6 +39,7 @@ pub spec fn is_known(statement: Words) -> Bool {
     or begins(statement, "feeds")
     or is_breaker_or_switch(statement)
     or begins(statement, "device")
+    or begins(statement, "accept")
 }
 
 pub spec fn names(nodes: [Node], word: [u8], id: Int) -> Bool {
@@ -84,6 +85,12 @@ pub spec fn states_device(statement: Words, nodes: [Node], device: Device) -> Bo
     and has_cords
 }
 
+pub spec fn states_sign_off(statement: Words, nodes: [Node], device: Device) -> Bool {
+  [_, name, up, to, top_name] = statement else return false
+  top = device.accepted_up_to else return false
+  name == device.name.bytes and up == "up" and to == "to" and names(nodes, top_name, top)
+}
+
 pub spec fn names_breaker(nodes: [Node], word: [u8], id: Int) -> Bool {
   names(nodes, word, id) and nodes[id].breaker is not none
 }
@@ -109,6 +116,19 @@ pub spec fn has_devices(stated: [Words], nodes: [Node], devices: [Device]) -> Bo
     and every at, statement in stated { states_device(statement, nodes, devices[at]) }
 }
 
+// These may come in any order.
+pub spec fn has_sign_offs(stated: [Words], nodes: [Node], devices: [Device]) -> Bool {
+  stated.size == devices.count(device => device.accepted_up_to is not none)
+    and (every statement in stated {
+      any device in devices { states_sign_off(statement, nodes, device) }
+    })
+    and every device in devices {
+      if device.accepted_up_to is not none {
+        any statement in stated { states_sign_off(statement, nodes, device) }
+      }
+    }
+}
+
 // Says that the statements and the parts of a room match one for one, in order, with none left over
 // on either side.
 pub spec fn match_up(
@@ -125,6 +145,7 @@ pub spec fn match_up(
       nodes,
     )
     and has_devices(of_kind(statements, "device"), nodes, devices)
+    and has_sign_offs(of_kind(statements, "accept"), nodes, devices)
 }
 
 pub spec fn describes(file: [u8], room: Room) -> Bool {

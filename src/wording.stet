@@ -98,12 +98,43 @@ pub spec fn sections(room: Room, findings: [Finding]) -> [u8] {
   findings.flat_map(finding => "\n".bytes + section(room, finding))
 }
 
+spec fn risk_count(room: Room) -> Int {
+  room.devices.count(device => device.accepted_up_to is not none)
+}
+
+pub spec fn accepted_line(room: Room, device: Int) -> [u8] {
+  top = room.devices.get(device)?.accepted_up_to else return []
+  "  ACCEPTED  "
+    + device_name(room, device)
+    + " goes dark in "
+    + counted(rules.accepted_failure_count(room, device), "failure")
+    + ", up to "
+    + node_name(room, top)
+    + "\n"
+}
+
+pub spec fn accepted_risks(room: Room) -> [u8] {
+  if risk_count(room) == 0 { return [] }
+  "\nAccepted risks:\n".bytes
+    + range_list(0, room.devices.size).flat_map(device => accepted_line(room, device))
+}
+
 spec fn counted(count: Int, noun: [u8]) -> [u8] {
   decimal_with_commas(count) + " " + noun + if count == 1 { "" } else { "s" }
 }
 
 pub spec fn verdict(room: Room) -> [u8] {
-  scope = ", in normal running and " + counted(rules.failure_count(room), "single failure") + "."
+  exception: [u8] = if risk_count(room) == 0 {
+    ""
+  } else {
+    "apart from " + counted(risk_count(room), "accepted risk") + ", "
+  }
+
+  scope = ", "
+    + exception
+    + "in normal running and "
+    + counted(rules.failure_count(room), "single failure")
+    + "."
   if rules.passes(room) {
     return "PASS: no overloaded breakers and no dark devices" + scope
   }
