@@ -265,8 +265,8 @@ fn examine(network: Network, scenario: Scenario, readings: [Reading]) -> Finding
   }
 
   overloads = readings.filter(reading => is_over_limit(network.room, reading))
-  dark = network.dark_devices(scenario)
-    .filter(device => not risks.is_accepted(network.room, scenario, device))
+  var dark = network.dark_devices(scenario)
+  dark.retain(device => not risks.is_accepted(network.room, scenario, device))
   if overloads.is_empty() and dark.is_empty() { return none }
   prove if not dark.is_empty() { dark.has(dark[0]) }
   prove if not overloads.is_empty() { must_list(network.room, scenario, overloads[0].node) }

@@ -9,10 +9,6 @@ import ./rules
 
 pub type Scenario = normal | node_fails(NodeId) | supply_fails(DeviceId, Cord)
 
-fn Scenario.failed_node(self) -> NodeId? {
-  if self is :node_fails(node) { node } else { none }
-}
-
 fn is_live(room: Room, scenario: Scenario, device: DeviceId, cord: Cord) -> Bool {
   claim result == rules.is_live(room, scenario, device, cord)
 
@@ -251,28 +247,23 @@ fn add_shift(
         - rules.cord_load_at(room, :normal, device, cord, node)
   }
 
-  // A cord's whole load comes off its normal path, and what it carries now goes on its present one.
-  add_to_path(edit shifts, room, none, device, cord, -cord_load(room, :normal, device, cord))
+  normal_load = cord_load(room, :normal, device, cord)
+  normal_path = room.cord_path(none, device, cord)
   load = cord_load(room, scenario, device, cord)
-  if load > 0 {
-    add_to_path(edit shifts, room, scenario.failed_node(), device, cord, load)
+  if load > 0 and scenario is :node_fails(failed) and normal_path.has(failed) {
+    // The cord is still live, so a switch has moved it to another path.
+    add_to_path(edit shifts, normal_path, -normal_load)
+    add_to_path(edit shifts, room.cord_path(failed, device, cord), load)
+  } else {
+    add_to_path(edit shifts, normal_path, load - normal_load)
   }
 }
 
-fn add_to_path(
-  edit shifts: Map<NodeId, Doubled>,
-  room: Room,
-  failed: NodeId?,
-  device: DeviceId,
-  cord: Cord,
-  shift: Doubled,
-) {
+fn add_to_path(edit shifts: Map<NodeId, Doubled>, path: [NodeId], shift: Doubled) {
   claim every node: NodeId {
-    (shifts.get(node) else 0) - ((old shifts).get(node) else 0)
-      == if room.cord_leads_through(failed, device, cord, node) { shift } else { 0 }
+    (shifts.get(node) else 0) == ((old shifts).get(node) else 0) + shift * path.count_of(node)
   }
 
-  path = room.cord_path(failed, device, cord)
   for at, node in path {
     invariant every other: NodeId {
       (shifts.get(other) else 0)
