@@ -4,7 +4,7 @@
 // stays on its preferred input while that has power. So the loads are added up once, for normal
 // running, and each failure is worked out as a shift from there.
 import ./current { Doubled }
-import ./room { Cord, DeviceId, NodeId, Room }
+import ./room { Cord, DeviceId, NodeId, Room, is_undisturbed }
 import ./rules
 
 pub type Scenario = normal | node_fails(NodeId) | supply_fails(DeviceId, Cord)
@@ -155,6 +155,14 @@ pub fn Network.dark_devices(self, scenario: Scenario) -> List<DeviceId> {
       == (device < @room.devices.size and not rules.is_powered(@room, scenario, device))
   }
 
+  prove every device in 0..@room.devices.size {
+    if scenario is :node_fails(failed) and not depends_on(@room, device, failed) {
+      rules.is_powered(@room, scenario, device)
+    }
+  } by {
+    if scenario is :node_fails(failed) { cord_is_undisturbed(@room, failed, device, :first) }
+  }
+
   @affected(scenario).filter(device => is_dark(@room, scenario, device))
 }
 
@@ -201,6 +209,20 @@ spec fn affected_by(room: Room, scenario: Scenario) -> [Int] {
   }
 }
 
+pub proof fn cord_is_undisturbed(room: Room, failed: NodeId, device: Int, cord: Cord) {
+  claim if not room.cord_leads_through(none, device, cord, failed) {
+    rules.is_live(room, :node_fails(failed), device, cord) == rules.has_cord(room, device, cord)
+      and every node: Int {
+        room.cord_leads_through(failed, device, cord, node)
+          == room.cord_leads_through(none, device, cord, node)
+      }
+  }
+
+  if room.socket(device, cord) is some(outlet) and not room.leads_through(none, outlet, failed) {
+    is_undisturbed(room, failed, outlet)
+  }
+}
+
 proof fn only_affected_shift(room: Room, scenario: Scenario, node: Int) {
   require rules.can_happen(room, scenario)
   claim affected_by(room, scenario).sum(device => shift_at(room, scenario, device, node))
@@ -210,6 +232,13 @@ proof fn only_affected_shift(room: Room, scenario: Scenario, node: Int) {
   match scenario {
     :normal => {}
     :node_fails(failed) => {
+      prove every device in devices {
+        if not depends_on(room, device, failed) { shift_at(room, scenario, device, node) == 0 }
+      } by {
+        cord_is_undisturbed(room, failed, device, :first)
+        cord_is_undisturbed(room, failed, device, :second)
+      }
+
       filter_sum(
         devices,
         device => depends_on(room, device, failed),
@@ -255,6 +284,10 @@ fn add_shift(
     add_to_path(edit shifts, normal_path, -normal_load)
     add_to_path(edit shifts, room.cord_path(failed, device, cord), load)
   } else {
+    proof {
+      if scenario is :node_fails(failed) { cord_is_undisturbed(room, failed, device, cord) }
+    }
+
     add_to_path(edit shifts, normal_path, load - normal_load)
   }
 }

@@ -236,6 +236,7 @@ fn Draft.add_switch(edit self, name: Str, rating: Str, preferred: Str, backup: S
 
 fn Draft.add_node(edit self, take node: Node) {
   @check_name(node.name)
+  proof lifelines.later_node_changes_nothing(@nodes, node)
   @names[node.name] = :node(@nodes.size)
   @nodes.push(node)
 }
@@ -243,10 +244,10 @@ fn Draft.add_node(edit self, take node: Node) {
 fn Draft.add_device(edit self, name: Str, draw: Str, cords: Cords) {
   device = Device { name, draw: milliamps(draw), cords }
   @check_name(name)
-  @names[name] = :device(@devices.size)
 
   // No load is ever above the total draw, so this keeps the audit's sums from overflowing.
   @total_draw = Milliamps.of(@total_draw + device.draw) else fail Problem.too_much_draw
+  @names[name] = :device(@devices.size)
   @devices.push(device)
 }
 

@@ -20,6 +20,14 @@ pub spec fn is_cut_off(nodes: [Node], failed: Int, node: Int) -> Bool {
   breaker.parent < node and is_cut_off(nodes, failed, breaker.parent)
 }
 
+pub proof fn later_node_changes_nothing(nodes: [Node], added: Node) {
+  claim every failed: NodeId {
+    every node in 0..nodes.size {
+      is_cut_off(nodes + [added], failed, node) == is_cut_off(nodes, failed, node)
+    }
+  }
+}
+
 // `next` has each node's nearest lifeline other than itself, which a graph's textbook would call
 // its immediate dominator.
 pub type Lifelines { pub readonly next: List<NodeId?> }

@@ -1,6 +1,7 @@
 // Which blackouts an `accept` line excuses.
 import ./flow { Scenario }
-import ./room { DeviceId, Room }
+import ./lifelines { is_cut_off }
+import ./room { DeviceId, NodeId, Room }
 import ./rules
 
 pub fn is_accepted(room: Room, scenario: Scenario, device: DeviceId) -> Bool {
@@ -13,8 +14,27 @@ pub fn is_accepted(room: Room, scenario: Scenario, device: DeviceId) -> Bool {
 
     // Both of these failures leave the device dark, so both nodes are on its normal path, where the
     // one that's declared later is below the other.
-    :node_fails(node) => node >= top
+    :node_fails(node) => {
+      proof {
+        if room.socket(device, :first) is some(outlet) { later_is_below(room, outlet, node, top) }
+      }
+
+      node >= top
+    }
     :supply_fails(failed_device, _) => failed_device == device
+  }
+}
+
+proof fn later_is_below(room: Room, outlet: NodeId, node: NodeId, top: NodeId) {
+  decreases outlet
+  claim if is_cut_off(room.nodes, node, outlet)
+      and is_cut_off(room.nodes, top, outlet)
+      and node >= top {
+    rules.is_at_or_below(room, node, top)
+  }
+
+  if room.source(none, outlet) is some(parent) {
+    later_is_below(room, parent, if node == outlet { parent } else { node }, top)
   }
 }
 
@@ -24,7 +44,40 @@ pub fn count_accepted_failures(room: Room, device: DeviceId) -> Int {
   if room.devices[device].accepted_up_to is none { return 0 }
   path = room.cord_path(none, device, :first)
   upstream = path.count(node => is_accepted(room, :node_fails(node), device))
+  prove every node: NodeId {
+    if rules.is_accepted_blackout(room, :node_fails(node), device) { path.has(node) }
+  } by {
+    flow.cord_is_undisturbed(room, node, device, :first)
+  }
+
+  proof count_on_path(
+    path,
+    room.nodes.size,
+    node => rules.is_accepted_blackout(room, :node_fails(node), device),
+  )
 
   // A second power supply's failure leaves the first one working.
   if is_accepted(room, :supply_fails(device, :first), device) { upstream + 1 } else { upstream }
+}
+
+proof fn count_on_path(path: [NodeId], node_count: Size, counts: fn(NodeId) -> Bool) {
+  require every node in path { node < node_count and path.count_of(node) == 1 }
+  claim path.count(counts)
+    == range_list(0, node_count).count(node => path.has(node) and counts(node))
+
+  if path.last() is some(last) {
+    rest = path[..path.size - 1]
+    prove every node: NodeId { rest.count_of(node) <= path.count_of(node) } by {
+      count_of_last(path, node)
+    }
+
+    count_of_last(path, last)
+    count_on_path(rest, node_count, counts)
+    count_differs_at(
+      range_list(0, node_count),
+      last,
+      node => path.has(node) and counts(node),
+      node => rest.has(node) and counts(node),
+    )
+  }
 }

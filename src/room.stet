@@ -130,6 +130,18 @@ pub spec fn Room.leads_through(self, failed: NodeId?, outlet: Int, node: Int) ->
   outlet == node or (@source(failed, outlet) is some(input) and @leads_through(failed, input, node))
 }
 
+// A failure that isn't on an outlet's normal path neither cuts it off nor moves it to another.
+pub proof fn is_undisturbed(room: Room, failed: NodeId, outlet: NodeId) {
+  require not room.leads_through(none, outlet, failed)
+  decreases outlet
+  claim room.is_energized(failed, outlet)
+  claim every node: Int {
+    room.leads_through(failed, outlet, node) == room.leads_through(none, outlet, node)
+  }
+
+  if room.source(none, outlet) is some(input) { is_undisturbed(room, failed, input) }
+}
+
 // This doesn't call `Device.outlet`, or a slip there would change the rules along with the code.
 pub spec fn Room.socket(self, device: Int, cord: Cord) -> NodeId? {
   found = try @devices.get(device)
