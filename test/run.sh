@@ -41,5 +41,39 @@ expect_exit 1 "$PROGRAM" - < hall
 expect_text out 'OVERLOAD  b7 carries 800.001 A, 0.001 A over its limit'
 expect_text out 'FAIL: 4 overloaded breakers and 0 dark devices'
 
+# The same hall, but every server has one cord, on its rack's transfer switch, and is signed off.
+awk '
+  $1 == "breaker" && $3 == "20A" && $2 ~ /^b/ {
+    print
+    rack = substr($2, 2)
+    printf "transfer t%s 20A from a%s b%s\n", rack, rack, rack
+    next
+  }
+  $2 == "straw" { next }
+  $1 == "device" {
+    printf "device %s %s on t%s\naccept %s up to t%s\n", $2, $3, rack, $2, rack
+    next
+  }
+  { print }
+' hall > switched
+expect_exit 0 "$PROGRAM" switched
+expect_text out '5,100 breakers, 2,500 transfer switches and 100,000 devices.'
+expect_text out 'ACCEPTED  s49.49.39 goes dark in 2 failures, up to t49.49'
+expect_text out 'apart from 100,000 accepted risks, in normal running and 107,602 single failures.'
+
+# The extra milliamp now overloads the switch too, and its own sign-off doesn't hide that.
+printf '%s\n' 'device straw 1mA on t7.7' 'accept straw up to t7.7' >> switched
+expect_exit 1 "$PROGRAM" switched
+expect_text out 'FAIL: 5 overloaded breakers and 0 dark devices, apart from 100,001 accepted risks'
+
+# Each switch draws from the two before it, so there are far too many routes to try one by one.
+awk 'BEGIN {
+  print "continuous 100%\nfeeds A B\ntransfer t0 1A from A B\ntransfer t1 1A from t0 t0"
+  for (n = 2; n < 1000; n++) printf "transfer t%d 1A from t%d t%d\n", n, n - 1, n - 2
+  print "device kvm 1A on t999\naccept kvm up to t0"
+}' > ladder
+expect_exit 0 "$PROGRAM" ladder
+expect_text out 'ACCEPTED  kvm goes dark in 3 failures, up to t0'
+
 expect_exit 2 "$PROGRAM" missing
 expect_text err 'no such file or folder'
