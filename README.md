@@ -1,8 +1,8 @@
 # rack-audit
 
 Checks that a data center's dual-feed racks stay powered, with every breaker inside its continuous
-limit, after any single failure. It fails each feed, breaker and power supply in turn, and reports
-the breakers that are overloaded and the equipment that goes dark.
+limit, after any single failure. It fails each feed, breaker, transfer switch and power supply in
+turn, and reports the breakers that are overloaded and the equipment that goes dark.
 
     stet build -o tmp/rack-audit
     tmp/rack-audit examples/room.txt
@@ -43,8 +43,8 @@ Breaker rack1-b fails:
 FAIL: 1 overloaded breaker and 0 dark devices, in normal running and 14 single failures.
 ```
 
-The exit code is 0 for a pass, 1 for an overload or dark equipment, 2 for a wrong command line or a
-file that's unreadable or has a mistake, and 3 if the report couldn't be written.
+The exit code is 0 for a pass, 1 for an overload or a blackout that isn't accepted, 2 for a wrong
+command line or a file that's unreadable or has a mistake, and 3 if the report couldn't be written.
 
 ## The file
 
@@ -52,8 +52,10 @@ file that's unreadable or has a mistake, and 3 if the report couldn't be written
 |-|-|
 | `continuous 80%` | The part of its rating that a breaker may carry, with up to two decimals. Required, once. |
 | `feeds A B` | The names of the two feeds. Required, once. |
-| `breaker NAME RATING from PARENT` | A breaker below a feed or another breaker. |
-| `device NAME DRAW on BREAKER [BREAKER]` | Equipment with one or two cords, and its whole draw. The cords go to power supplies 1 and 2, in that order. |
+| `breaker NAME RATING from PARENT` | A breaker below a feed, a transfer switch or another breaker. |
+| `transfer NAME RATING from PREFERRED BACKUP` | A transfer switch. Each input is a feed, a breaker or another switch. |
+| `device NAME DRAW on BREAKER [BREAKER]` | Equipment with one or two cords, and its whole draw. The cords go to power supplies 1 and 2, in that order. Each plugs into a breaker or a switch. |
+| `accept DEVICE up to NAME` | Signs off the risk that DEVICE goes dark when NAME, anything below NAME or its own power supply fails. |
 
 Write a current as `16A`, `1.25A` or `1250mA`, in whole milliamps. A name is one word, is unique and
 case-sensitive, and is declared above the lines that use it. A word that begins with `#` starts a
@@ -61,31 +63,84 @@ comment.
 
 Two live cords carry half of a draw each, and one alone carries all of it. A breaker's load is added
 up exactly and then rounded up to a milliamp, and its limit is rounded down. A load may equal the
-limit. A device with one cord can always go dark, so it always fails the layout.
+limit.
+
+Two mistakes can't be detected:
+
+- A file has no closing line, so one that's cut short can still be a valid room. Check the counts on
+  the report's first line.
+- Names are compared byte for byte, so names that only look alike are different names. A load that's
+  divided between two such breakers can pass.
+
+## Single-corded equipment
+
+A device with one cord can always go dark, which fails the layout unless it's accepted. Put it on a
+transfer switch, and sign off the risk that's left:
+
+```
+continuous 80%
+feeds A B
+breaker rack-a 20A from A
+breaker rack-b 20A from B
+transfer ats 15A from rack-a rack-b
+device web 6A on rack-a rack-b
+device kvm 2A on ats
+device mgmt 250mA on rack-b
+accept mgmt up to B
+accept kvm up to ats
+```
+
+That report ends:
+
+```
+Accepted risks:
+  ACCEPTED  kvm goes dark in 2 failures, up to ats
+  ACCEPTED  mgmt goes dark in 3 failures, up to B
+
+PASS: no overloaded breakers and no dark devices, apart from 2 accepted risks, in normal running and 9 single failures.
+```
+
+A switch draws its whole load from its preferred input while that has power, and otherwise from its
+backup. Cords stay live through a transfer. It has a breaker's limit, counts as a breaker if it's
+overloaded, and can fail like one.
+
+A switch is below both of its inputs. Any blackout that an `accept` line doesn't describe still fails
+the layout, so `accept kvm up to ats` catches a switch whose inputs are both on feed A. The line is a
+mistake if NAME's failure doesn't leave the device dark, or if the device already has one.
 
 ## What's proved, and what's only tested
 
 The proofs run from the file's bytes to what's printed. They compare the code with three plain
 statements: src/syntax.stet for the file, src/rules.stet for the loads, and src/wording.stet for the
-report. They cover every run that finishes without a panic.
+report. The rules take their account of the wiring from the spec functions in src/room.stet and
+src/lifelines.stet. The proofs cover every run that finishes without a panic. What they say of a
+breaker holds for a transfer switch too.
 
 **Proved of reading,** for any file that's accepted:
 
-- The room has exactly the file's feeds, breakers and devices, in order, each with its own name,
-  figure and wiring, and it has the file's percentage.
+- The room has exactly the file's feeds, breakers, switches and devices, in order, each with its own
+  name, figure and wiring, and it has the file's percentage.
+- A device is signed off exactly as an `accept` line says. None has two such lines, and the failure
+  that each line names does leave its device dark.
 - Every other line is blank or a comment, and no comment hides a line behind an odd line break.
 - No two feeds, breakers or devices share a name, so the wiring can be read in only one way, and a
-  line can't count twice. Names that only look alike are different names.
+  line can't count twice.
 
 **Proved of the audit:**
 
-- It passes exactly when no breaker is overloaded and nothing is dark, in normal running and after
-  every single failure.
+- It passes exactly when no breaker is overloaded and every blackout is accepted, in normal running
+  and after every single failure.
 - Every overload that it finds is real and has the right load, after the rounding above. It finds all
   those of normal running, and under each failure, all that the failure causes or adds to.
-- It finds exactly the devices that each failure leaves dark.
+- It finds exactly the devices that each failure leaves dark, and accepts exactly the blackouts that
+  their own `accept` lines describe.
+- Adding, changing or removing a sign-off changes no load, hides no overload and excuses no other
+  device. It never covers a failure further up that cuts the power to what it names.
+- A powered switch draws from exactly one input, which has power, and is the preferred one if that
+  has. Every feed and breaker carries just what's plugged into it and the loads of those that draw
+  from it, and nothing if it has no power.
 - The two feeds together carry exactly what the powered devices draw. No breaker carries more of a
-  device than it draws, and one that both cords lead back to carries exactly that while it's powered.
+  device than it draws, and one that both cords draw through carries exactly that while it's powered.
 - If it passes, the unrounded loads are within the unrounded limits too. No limit is above its
   breaker's rating.
 
@@ -96,30 +151,31 @@ report. They cover every run that finishes without a panic.
 - Headroom is the limit less the worst load. Rounding never overstates it, and it's negative exactly
   when the breaker can be overloaded. One new device that draws no more than a breaker's headroom
   can't overload that breaker, however it's wired. The breakers above it have their own headroom.
-- Each overload and dark device that the audit finds is printed under its cause, with the right
-  name, load and excess, and no others are.
-- The first line and the verdict are right. The verdict counts each overloaded breaker and dark
-  device once.
+- Each overload that the audit finds, and each blackout that it doesn't accept, is printed under its
+  cause, with the right name, load and excess, and no others are.
+- Each device that's signed off has one ACCEPTED line, in the devices' order, with the right count
+  and name.
+- The first line and the verdict are right. The verdict counts each overloaded breaker, each device
+  with a blackout that isn't accepted, and each accepted risk once.
 - The command reads the file that it's given, prints that report and nothing else, and exits with 0
   for a pass and 1 for a fail, or with 3 if the write fails. If the file is unreadable or refused, it
   exits with 2 and prints nothing on standard output.
 
 **Where the proofs stop.** They take Stet's library as it is for reading the command line and a
 decimal number, dropping the percentage's trailing zeros and lining up the table's cells. Tests cover
-those. Nothing shows that the file is complete: one that's cut short can still be a valid room, so
-check the counts on the report's first line.
+those. Nothing shows that the file is complete.
 
 **Only tested:**
 
-- That a correct file is accepted.
+- That a correct file is accepted, and that a name has to be declared above the line that uses it.
 - The message and line number for a mistake, the exit code for a wrong command line, and the refusal
   of a name with a control character.
-- The order of the report's sections and their lines, that none is repeated, and that a tie for the
+- The order of the failures' sections and their lines, that none is repeated, and that a tie for the
   worst case goes to the first.
 
 The tests read generated files back, with and without a mistake, compare the audit and the report
-with plain models on generated rooms, and run the built program on 100,000 servers. They also run
-this page's command for trying new equipment.
+with plain models on generated rooms, and run the built program on 100,000 servers, with and without
+switches and sign-offs. They also run this page's command for trying new equipment.
 
-**Checked at run time:** that the wiring forms two trees, that indexes are in range and that no sum
-overflows. If one of those failed, the program would stop without a verdict.
+**Checked at run time:** that the wiring leads back to the feeds with no loops, that indexes are in
+range and that no sum overflows. If one of those failed, the program would stop without a verdict.

@@ -8,7 +8,8 @@ import ./report
 import ./rules
 
 // Checks that the racks in FILE stay powered, with every breaker inside its continuous limit, after
-// any single failure. Exits with 0 if they do, 1 if they don't, and 2 if FILE has a mistake.
+// any single failure, apart from the blackouts that it accepts. Exits with 0 if they do, 1 if they
+// don't, and 2 if FILE has a mistake.
 //
 // FILE may be - for standard input. It has lines like these:
 //
@@ -17,6 +18,9 @@ import ./rules
 //     breaker pdu-a 20A from A
 //     breaker pdu-b 20A from B
 //     device web 2500mA on pdu-a pdu-b
+//     transfer ats 15A from pdu-a pdu-b
+//     device kvm 1A on ats
+//     accept kvm up to ats
 data Options { file: cli.FileOrDash }
 
 Options is cli.Cli { file as "FILE" }
