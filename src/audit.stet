@@ -295,6 +295,9 @@ fn raised_loads(network: Network, scenario: Scenario) -> List<Reading> {
   var readings = List<Reading>()
   if scenario == :normal {
     for node, load in network.normal_loads {
+      // Stating this, and the step below, spares the prover a long search.
+      invariant readings.size == node and every at, reading in readings { reading.node == at }
+
       readings.push(Reading { node, load: current.halve(load) })
     }
   } else {
@@ -312,6 +315,8 @@ fn raised_loads(network: Network, scenario: Scenario) -> List<Reading> {
     }
   }
 
+  // Sorting then only changes their order.
+  prove are_raised_loads(network.room, scenario, readings)
   readings.sorted_by(reading => reading.node)
 }
 
