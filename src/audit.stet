@@ -222,6 +222,7 @@ pub fn run(room: Room) -> Audit {
   var findings = List<Finding>()
   to_try = scenarios(room)
   for at, scenario in to_try {
+    // Every finding so far is true.
     invariant every finding in findings {
       rules.can_happen(room, finding.scenario)
         and must_report(room, finding.scenario)

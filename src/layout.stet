@@ -57,6 +57,8 @@ pub fn parse(file: [u8]) -> Room {
   var draft = Draft {}, line_number = 0
   for line in without_byte_order_mark(file).split('\n') {
     invariant 0 <= line_number <= lines.size and _rest.remaining() == lines[line_number..]
+
+    // The draft is the room that the lines so far describe.
     invariant draft.matches(statements[..line_number])
     invariant every done in lines[..line_number] { syntax.is_one_line(done) }
 

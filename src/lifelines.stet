@@ -51,11 +51,7 @@ pub fn Lifelines.catch_up(edit self, nodes: [Node]) {
   proved require @are_true_of(nodes)
   claim @are_true_of(nodes) and @next.size == nodes.size
 
-  for node in @next.size..nodes.size {
-    invariant @are_true_of(nodes) and @next.size == node
-
-    @next.push(@find_next(nodes, node))
-  }
+  for node in @next.size..nodes.size { @next.push(@find_next(nodes, node)) }
 }
 
 fn Lifelines.find_next(self, nodes: [Node], node: NodeId) -> NodeId? {
@@ -80,7 +76,6 @@ pub fn Lifelines.nearest_shared(self, nodes: [Node], first: NodeId, second: Node
 
   var left = first, right = second
   while left != right {
-    invariant left <= first and right <= second
     invariant every failed: NodeId {
       (is_cut_off(nodes, failed, first) and is_cut_off(nodes, failed, second))
         == (is_cut_off(nodes, failed, left) and is_cut_off(nodes, failed, right))

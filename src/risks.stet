@@ -67,11 +67,6 @@ proof fn count_on_path(path: [NodeId], node_count: Size, counts: fn(NodeId) -> B
 
   if path.last() is some(last) {
     rest = path[..path.size - 1]
-    prove every node: NodeId { rest.count_of(node) <= path.count_of(node) } by {
-      count_of_last(path, node)
-    }
-
-    count_of_last(path, last)
     count_on_path(rest, node_count, counts)
     count_differs_at(
       range_list(0, node_count),

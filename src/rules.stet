@@ -344,10 +344,6 @@ pub proof fn dead_nodes_carry_nothing(room: Room, failed: NodeId, node: NodeId) 
   prove every outlet in 0..room.nodes.size {
     if room.is_energized(failed, outlet) { not room.leads_through(failed, outlet, node) }
   }
-
-  prove every device in 0..room.devices.size {
-    device_load_at(room, :node_fails(failed), device, node) == 0
-  }
 }
 
 // Adding, changing or removing one device's sign-off changes no load, hides no overload and excuses
