@@ -104,9 +104,10 @@ A switch draws its whole load from its preferred input while that has power, and
 backup. Cords stay live through a transfer. It has a breaker's limit, counts as a breaker if it's
 overloaded, and can fail like one.
 
-A switch is below both of its inputs. Any blackout that an `accept` line doesn't describe still fails
-the layout, so `accept kvm up to ats` catches a switch whose inputs are both on feed A. The line is a
-mistake if NAME's failure doesn't leave the device dark, or if the device already has one.
+For an `accept` line, a switch is below both of its inputs. A blackout that the line doesn't describe
+still fails the layout, so `accept kvm up to ats` catches a switch whose inputs are both on feed A.
+The line is a mistake if the failure that it names doesn't leave the device dark, or if the device
+already has one.
 
 ## What's proved, and what's only tested
 
@@ -116,7 +117,7 @@ report. The rules take their account of the wiring from the spec functions in sr
 src/lifelines.stet. The proofs cover every run that finishes without a panic. What they say of a
 breaker holds for a transfer switch too.
 
-**Proved of reading,** for any file that's accepted:
+**Proved of reading,** for any file that isn't refused:
 
 - The room has exactly the file's feeds, breakers, switches and devices, in order, each with its own
   name, figure and wiring, and it has the file's percentage.
@@ -167,7 +168,7 @@ those. Nothing shows that the file is complete.
 
 **Only tested:**
 
-- That a correct file is accepted, and that a name has to be declared above the line that uses it.
+- That a correct file isn't refused, and that a name has to be declared above the line that uses it.
 - The message and line number for a mistake, the exit code for a wrong command line, and the refusal
   of a name with a control character.
 - The order of the failures' sections and their lines, that none is repeated, and that a tie for the
