@@ -1,7 +1,11 @@
 # Notes
 
 ## Open questions about the spec
-None.
+- **Should a draw in watts be rounded to a milliamp before it's added up?** The spec says that all
+  arithmetic is in whole milliamps, but 640 W at 120 V is 5333⅓ mA. Rounding each device down would
+  break rule 5. Rounding each up would break rule 6, since three of those draw exactly 16 A, and
+  would fail a 16 A limit at 16.002 A. So we add up exactly, and round a breaker's load up once, as
+  we do for the halves of an odd draw.
 
 ## Rules that must always hold
 1. A layout never passes if a breaker or a transfer switch goes over its continuous limit, in normal
@@ -17,6 +21,10 @@ None.
    overloads, and all its blackouts are accepted.
 7. A file with a mistake in it gets no verdict. No line is skipped or guessed at. An `accept` line is
    a mistake if the failure that it names doesn't leave its device dark.
+8. A draw in watts is only ever read at the voltage that the file gives, on one line above that draw.
+   No voltage is assumed, even for `0W`.
+9. The voltage has no effect on a draw in amps. A correct file with no draws in watts gets the same
+   report with or without a `voltage` line.
 
 ## Other rules
 - An overloaded breaker or switch doesn't trip, so it causes no second failure.
@@ -33,8 +41,12 @@ None.
   a feed.
 - A rack has no line of its own: it's the breakers that its devices plug into.
 - A room with no devices passes. A draw or a rating may be 0.
+- A voltage is written in digits alone, so `+208V` and `208.0V` are mistakes. The number before `W`
+  is read like one before `mA`, and the number before `kW` like one before `A`. So `350.0W` is a
+  mistake, and `1.0400kW` isn't.
 - The file is UTF-8, even in its comments, and may begin with a byte-order mark.
 - Lines end with LF or CR LF. Any other line break inside a line, such as a lone CR or U+2028, is a
   mistake, even in a comment.
 - Only a file's first mistake is reported.
-- A rating, or the total of all draws, can be at most 2^62 - 1 mA, so that sums fit in 64 bits.
+- A rating, or the total of all draws, can be at most 2^62 - 1 mA. Draws in watts count toward
+  that total by their exact current.
