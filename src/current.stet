@@ -12,6 +12,8 @@ pub type Doubled = Int
 type Amps = Decimal(3)
 pub type Hundredths = Decimal(2)
 
+pub type Volts = Int where 1 <= it <= 1000
+
 // The part of its rating that a breaker may carry continuously.
 pub type Percent = Hundredths where 0 < it <= 100
 
@@ -29,6 +31,13 @@ pub spec fn spells_percent(word: [u8], percent: Percent) -> Bool {
     and Hundredths.read(number)?.units == percent.units
 }
 
+pub spec fn spells_volts(word: [u8], volts: Int) -> Bool {
+  word.strip_suffix("V") is some(digits)
+    and digits.size > 0
+    and (every digit in digits { digit_of(digit) < 10 })
+    and value_of_digits(digits, 10) == volts
+}
+
 // Reads "16A", "1.25A" or "1250mA". Anything finer than a milliamp is refused, and never rounded.
 pub fn parse(text: Str) -> Milliamps? {
   claim every milliamps: Milliamps { (result == milliamps) == spells(text, milliamps) }
@@ -43,6 +52,14 @@ pub fn parse_percent(text: Str) -> Percent? {
   claim every percent: Percent { (result == percent) == spells_percent(text, percent) }
 
   Percent.of(try Hundredths.read(try text.strip_suffix("%")))
+}
+
+// Reads "208V".
+pub fn parse_volts(text: Str) -> Volts? {
+  claim every volts: Volts { (result == volts) == spells_volts(text, volts) }
+
+  digits = try text.strip_suffix("V")
+  Volts.of(try digits.to_u64())
 }
 
 // Writes 1250 as "1.250 A".

@@ -32,6 +32,14 @@ test "a percentage is above 0 and at most 100" {
   expect parse_percent(each("80", "0.8", "%", "0%", "-5%", "100.01%", "66.666%")) is none
 }
 
+test "a voltage is whole volts, from 1 to 1000" {
+  expect parse_volts("208V") == 208
+  expect parse_volts("1V") == 1
+  expect parse_volts("1000V") == 1000
+  expect parse_volts(each("0V", "1001V", "-208V", "18446744073709551824V")) is none
+  expect parse_volts(each("V", "208", "208v", "208.0V", "+208V", "2e2V", "1kV", "208VAC")) is none
+}
+
 test "a limit rounds down, and a load rounds up" {
   expect derate(20_000, 80) == 16_000
   expect derate(1001, 80) == 800

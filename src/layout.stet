@@ -1,11 +1,12 @@
 // Reads the file that describes a room. README.md gives the format.
-import ./current { Milliamps, Percent }
+import ./current { Milliamps, Percent, Volts }
 import ./lifelines { Lifelines }
 import ./room { Breaker, Cords, Device, DeviceId, Node, NodeId, Room }
 import ./syntax { Words }
 
 pub table Statement | form: Str {
   continuous        | "continuous PERCENT"
+  voltage           | "voltage VOLTAGE"
   feeds             | "feeds NAME NAME"
   breaker           | "breaker NAME RATING from PARENT"
   transfer          | "transfer NAME RATING from PREFERRED BACKUP"
@@ -21,6 +22,7 @@ pub type Problem =
   | repeated(Statement)
   | missing(Statement)
   | bad_percent(Text)
+  | bad_voltage(Text)
   | bad_current(Text)
   | unprintable_name
   | name_taken(Text)
@@ -114,6 +116,7 @@ fn words_before_comment(line: Str) -> List<Str> {
 // The part of a room that has been read so far.
 type Draft {
   continuous: Percent? = none,
+  voltage: Volts? = none,
   nodes: List<Node> = [],
   devices: List<Device> = [],
   names: Map<Text, Named> = Map(),
@@ -135,7 +138,7 @@ type Draft {
 type Named = node(NodeId) | device(DeviceId)
 
 spec fn Draft.matches(self, statements: [Words]) -> Bool {
-  syntax.match_up(statements, @continuous, @nodes, @devices)
+  syntax.match_up(statements, @continuous, @voltage, @nodes, @devices)
 }
 
 // Says that this is `before` with what one statement adds, and no other change.
@@ -146,6 +149,12 @@ spec fn Draft.follows(self, before: Draft, statement: Words) -> Bool {
       and syntax.states_continuous(statement, percent)
   } else {
     @continuous == before.continuous
+  }
+
+  has_voltage = if syntax.begins(statement, "voltage") {
+    before.voltage is none and @voltage is some(volts) and syntax.states_voltage(statement, volts)
+  } else {
+    @voltage == before.voltage
   }
 
   has_nodes = if syntax.begins(statement, "feeds") {
@@ -173,7 +182,7 @@ spec fn Draft.follows(self, before: Draft, statement: Words) -> Bool {
     @devices == before.devices
   }
 
-  syntax.is_known(statement) and has_continuous and has_nodes and has_devices
+  syntax.is_known(statement) and has_continuous and has_voltage and has_nodes and has_devices
 }
 
 proof fn still_matches(before: Draft, after: Draft, statements: [Words], statement: Words) {
@@ -191,6 +200,7 @@ fn Draft.add_line(edit self, line: [u8]) {
   match words_before_comment(text) {
     [] => {}
     ["continuous", percent] => @set_continuous(percent)
+    ["voltage", volts] => @set_voltage(volts)
     ["feeds", first, second] => @add_feeds(first, second)
     ["breaker", name, rating, "from", parent] => @add_breaker(name, rating, parent)
     ["transfer", name, rating, "from", preferred, backup] => {
@@ -212,6 +222,12 @@ fn Draft.set_continuous(edit self, percent: Str) {
   if @continuous is not none { fail Problem.repeated(:continuous) }
   continuous = current.parse_percent(percent) else fail Problem.bad_percent(percent)
   @continuous = continuous
+}
+
+fn Draft.set_voltage(edit self, text: Str) {
+  if @voltage is not none { fail Problem.repeated(:voltage) }
+  volts = current.parse_volts(text) else fail Problem.bad_voltage(text)
+  @voltage = volts
 }
 
 // A breaker needs a parent, so nothing can be in `nodes` before the feeds are.
@@ -290,7 +306,7 @@ fn Draft.outlet(self, name: Str) -> NodeId {
 fn Draft.finish(take self) -> Room {
   continuous = @continuous else fail Problem.missing(:continuous)
   if @nodes.is_empty() { fail Problem.missing(:feeds) }
-  Room(continuous, @nodes, @devices)
+  Room(continuous, @nodes, @devices, @voltage)
 }
 
 fn milliamps(text: Str) -> Milliamps { current.parse(text) else fail Problem.bad_current(text) }
@@ -304,12 +320,13 @@ fn Problem.message(self) -> Text {
     :not_utf8 => "this isn't UTF-8 text"
     :stray_line_break => "there's a line break here other than LF or CR LF"
     :unknown_statement(word) =>
-      "expected continuous, feeds, breaker, transfer, device or accept, but found `{word}`"
+      "expected continuous, voltage, feeds, breaker, transfer, device or accept, but found `{word}`"
     :malformed(statement) => "expected `{statement.form}`"
     :repeated(statement) => "there's already a `{statement.name}` line"
     :missing(statement) => "the file needs a line `{statement.form}`"
     :bad_percent(word) =>
       "`{word}` isn't a percentage from 0.01% to 100%, with at most two decimals"
+    :bad_voltage(word) => "`{word}` isn't a voltage such as 208V, in whole volts from 1 to 1000"
     :bad_current(word) => {
       "`{word}` isn't a current such as 16A, 1.25A or 1250mA, "
         + "in whole milliamps from 0 to {current.max_milliamps}"

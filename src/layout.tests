@@ -19,9 +19,11 @@ test "every kind of line is read" {
     transfer ats 15A from pdu#2 A
     accept kvm up to panel
     continuous 62.5%
+    voltage 208V
     """
   parsed = parse(file)
   expect parsed.continuous == 62.5
+  expect parsed.voltage == 208
   expect parsed.nodes == [
     Node { name: "A" },
     Node { name: "B" },
@@ -56,8 +58,11 @@ test "a wrong line is refused, with its number" {
   cases: List<(Text, Text)> = [
     (
       "server s 1A on a",
-      "expected continuous, feeds, breaker, transfer, device or accept, but found `server`",
+      "expected continuous, voltage, feeds, breaker, transfer, device or accept, but found `server`",
     ),
+    ("voltage", "expected `voltage VOLTAGE`"),
+    ("voltage 208 V", "expected `voltage VOLTAGE`"),
+    ("voltage 1001V", "`1001V` isn't a voltage such as 208V, in whole volts from 1 to 1000"),
     ("feeds C", "expected `feeds NAME NAME`"),
     ("breaker b 20 A from B", "expected `breaker NAME RATING from PARENT`"),
     ("transfer t 15A from a", "expected `transfer NAME RATING from PREFERRED BACKUP`"),
@@ -143,6 +148,12 @@ test "the fraction and the feeds have no defaults" {
     == "line 1: `0.8` isn't a percentage from 0.01% to 100%, with at most two decimals"
 }
 
+test "a room has one voltage or none" {
+  expect parse(start).voltage is none
+  expect complaint(start + "voltage 208V\n" + each("voltage 208V", "voltage 240V"))
+    == "line 5: there's already a `voltage` line"
+}
+
 test "draws that are too large to add up are refused" {
   file = start + "device s 4611686018427387903mA on a\n"
   expect complaint(file) == "accepted"
@@ -182,6 +193,7 @@ table Slip      | line: Str {
   no_device     | "accept new up to A"
   third_feed    | "feeds C D E"
   no_percent    | "continuous 80"
+  no_volts      | "voltage 208"
   hidden_device | "# note\rdevice new 1A on pdu pdu"
 }
 

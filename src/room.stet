@@ -1,6 +1,6 @@
 // A room's wiring: two feeds, the breakers and transfer switches below them, and the devices that
 // plug into those.
-import ./current { Milliamps, Percent }
+import ./current { Milliamps, Percent, Volts }
 import ./lifelines { Lifelines, is_cut_off }
 
 pub type NodeId = Size    // A position in `Room.nodes`.
@@ -69,6 +69,7 @@ pub type Room {
   pub readonly continuous: Percent,
   pub readonly nodes: List<Node>,
   pub readonly devices: List<Device>,
+  pub readonly voltage: Volts?,
   lifelines: Lifelines,
 }
   where nodes.size >= feed_count
@@ -77,14 +78,19 @@ pub type Room {
   claim @lifelines.are_true_of(@nodes) and @lifelines.next.size == @nodes.size
   claim every device in @devices { not device.has_stale_sign_off(@nodes) }
 
-pub fn Room.new(continuous: Percent, take nodes: List<Node>, take devices: List<Device>) -> Room {
+pub fn Room.new(
+  continuous: Percent,
+  take nodes: List<Node>,
+  take devices: List<Device>,
+  voltage: Volts? = none,
+) -> Room {
   proved require every device in devices { not device.has_stale_sign_off(nodes) }
 
   var lifelines = Lifelines()
   lifelines.catch_up(nodes)
 
   // allow(slow-guard): the room's shape is checked just once, in one pass.
-  Room { continuous, nodes, devices, lifelines }
+  Room { continuous, nodes, devices, voltage, lifelines }
 }
 
 pub fn Room.count_sign_offs(self) -> Int {

@@ -1,6 +1,6 @@
 // Makes up rooms for the tests, each with a file that describes it. The room is built directly, and
 // nothing here calls the code that reads or writes a figure.
-import ./current { Percent }
+import ./current { Percent, Volts }
 import ./room { Breaker, Cords, Device, Node, NodeId, Room, feed_count }
 
 // With small figures, loads often land on a limit or just beside it.
@@ -14,6 +14,7 @@ type Entry =
   | single(Figure, u8)
   | dual(Figure, u8, u8)
   | accept(u8, u8)
+  | voltage(Volts)
   | nothing
 
 // Names that a careless reader could confuse with each other, with a keyword or with a figure.
@@ -47,6 +48,7 @@ pub fn Described.file(self) -> Text { @lines.join("\n") }
 pub fn describe(sample: Sample) -> Described {
   var nodes: List<Node> = [Node { name: "A" }, Node { name: "B" }], devices = List<Device>()
   var lines: List<Text> = ["feeds A B"], names = Set<Text>()
+  var voltage: Volts? = none
   for line in sample.lines {
     name = if names.has(line.stem.word) {
       "{line.stem.word}{names.size}"
@@ -73,6 +75,9 @@ pub fn describe(sample: Sample) -> Described {
         words = ["accept", device.name, "up", "to", nodes[top].name]
         device.accepted_up_to = top
       }
+    } else if line.entry is :voltage(volts) and voltage is none {
+      words = ["voltage", "{volts}V"]
+      voltage = volts
     } else if plug_in(name, line.entry, nodes.size) is some(device) {
       words = ["device", name, line.spell(device.draw), "on"]
       for outlet in outlets(device) { words.push(nodes[outlet].name) }
@@ -87,7 +92,7 @@ pub fn describe(sample: Sample) -> Described {
     Int(sample.continuous_at) % (lines.size + 1),
     "continuous {hundredths / 100}.{(hundredths % 100).zero_pad(2)}%",
   )
-  Described { room: Room(sample.continuous, nodes, devices), lines }
+  Described { room: Room(sample.continuous, nodes, devices, voltage), lines }
 }
 
 // Returns none if the entry isn't a device, or there's no breaker to plug it into yet.
@@ -103,7 +108,7 @@ fn plug_in(name: Str, entry: Entry, node_count: Int) -> Device? {
       cords: Cords = :dual(pick_breaker(first, node_count), pick_breaker(second, node_count))
       Device { name, draw: figure.milliamps(), cords }
     }
-    :breaker(_, _) | :transfer(_, _, _) | :accept(_, _) | :nothing => none
+    :breaker(_, _) | :transfer(_, _, _) | :accept(_, _) | :voltage(_) | :nothing => none
   }
 }
 

@@ -1,6 +1,6 @@
 // What it means for a file to describe a room. None of this runs: the claims in layout say that the
 // room it reads is the one that's described.
-import ./current { Percent }
+import ./current { Percent, Volts }
 import ./room { Device, Node, Room, feed_count }
 
 pub type Words = List<List<u8>>
@@ -36,6 +36,7 @@ pub spec fn is_breaker_or_switch(statement: Words) -> Bool {
 pub spec fn is_known(statement: Words) -> Bool {
   statement.is_empty()
     or begins(statement, "continuous")
+    or begins(statement, "voltage")
     or begins(statement, "feeds")
     or is_breaker_or_switch(statement)
     or begins(statement, "device")
@@ -48,6 +49,10 @@ pub spec fn names(nodes: [Node], word: [u8], id: Int) -> Bool {
 
 pub spec fn states_continuous(statement: Words, continuous: Percent) -> Bool {
   statement is [_, percent] and current.spells_percent(percent, continuous)
+}
+
+pub spec fn states_voltage(statement: Words, volts: Volts) -> Bool {
+  statement is [_, word] and current.spells_volts(word, volts)
 }
 
 pub spec fn states_feeds(statement: Words, nodes: [Node]) -> Bool {
@@ -103,6 +108,14 @@ pub spec fn has_continuous(stated: [Words], continuous: Percent?) -> Bool {
   }
 }
 
+pub spec fn has_voltage(stated: [Words], voltage: Volts?) -> Bool {
+  if voltage is some(volts) {
+    stated.size == 1 and states_voltage(stated[0], volts)
+  } else {
+    stated.size == 0
+  }
+}
+
 pub spec fn has_nodes(feeds: [Words], breakers: [Words], nodes: [Node]) -> Bool {
   if nodes.is_empty() { return feeds.is_empty() and breakers.is_empty() }
   feeds.size == 1
@@ -134,11 +147,13 @@ pub spec fn has_sign_offs(stated: [Words], nodes: [Node], devices: [Device]) -> 
 pub spec fn match_up(
   statements: [Words],
   continuous: Percent?,
+  voltage: Volts?,
   nodes: [Node],
   devices: [Device],
 ) -> Bool {
   (every statement in statements { is_known(statement) })
     and has_continuous(of_kind(statements, "continuous"), continuous)
+    and has_voltage(of_kind(statements, "voltage"), voltage)
     and has_nodes(
       of_kind(statements, "feeds"),
       statements.filter(statement => is_breaker_or_switch(statement)),
@@ -149,5 +164,6 @@ pub spec fn match_up(
 }
 
 pub spec fn describes(file: [u8], room: Room) -> Bool {
-  match_up(lines(file).map(line => words(line)), room.continuous, room.nodes, room.devices)
+  statements = lines(file).map(line => words(line))
+  match_up(statements, room.continuous, room.voltage, room.nodes, room.devices)
 }
