@@ -210,14 +210,15 @@ pub fn run(room: Room) -> Audit {
     every scenario: Scenario {
       every id, node in room.nodes {
         if rules.can_happen(room, scenario) and node.breaker is some(breaker) {
-          rules.load(room, scenario, id) * 10_000 <= 2 * breaker.rating * room.continuous.units
+          rules.load(room, scenario, id) * 10_000
+            <= 2 * rules.scale(room) * breaker.rating * room.continuous.units
         }
       }
     }
   }
 
   network = Network(room)
-  normal_loads = network.normal_loads.map(load => current.halve(load))
+  normal_loads = network.normal_loads.map(load => current.to_milliamps(load, room.voltage))
   var peaks = normal_loads.map(load => Peak { load, scenario: :normal })
   var findings = List<Finding>()
   to_try = scenarios(room)
@@ -299,7 +300,7 @@ fn raised_loads(network: Network, scenario: Scenario) -> List<Reading> {
       // Stating this, and the step below, spares the prover a long search.
       invariant readings.size == node and every at, reading in readings { reading.node == at }
 
-      readings.push(Reading { node, load: current.halve(load) })
+      readings.push(Reading { node, load: current.to_milliamps(load, network.room.voltage) })
     }
   } else {
     shifts = network.shifts(scenario)
@@ -311,7 +312,8 @@ fn raised_loads(network: Network, scenario: Scenario) -> List<Reading> {
       }
 
       if shift > 0 {
-        readings.push(Reading { node, load: current.halve(network.normal_loads[node] + shift) })
+        load = current.to_milliamps(network.normal_loads[node] + shift, network.room.voltage)
+        readings.push(Reading { node, load })
       }
     }
   }

@@ -1,3 +1,4 @@
+import ./current { Draw }
 import ./layout
 import ./room { Breaker, Cord, Cords, Device, Node }
 
@@ -52,7 +53,9 @@ test "a standing overload isn't repeated under failures that don't add to it" {
 }
 
 // A slow model, from the spec's words. It spreads power down from the feeds, and then adds the
-// loads back up, from scratch for each failure. Floats hold these small halves exactly.
+// loads back up, from scratch for each failure. It keeps amps and watts apart until it reads a
+// load. Floats hold these small halves exactly, and one division can't carry them past a whole
+// number.
 data Outcome { loads: List<F64>, dark: List<DeviceId> }
 
 fn model_cords(device: Device) -> List<(Cord, NodeId)> {
@@ -75,21 +78,31 @@ fn model_outcome(room: Room, scenario: Scenario) -> Outcome {
     has_power.push(is_supplied and scenario != :node_fails(id))
   }
 
-  var loads = List.filled(room.nodes.size, 0.0), dark = List<DeviceId>()
+  var milliamps = List.filled(room.nodes.size, 0.0), watts = List.filled(room.nodes.size, 0.0)
+  var dark = List<DeviceId>()
   for id, device in room.devices {
     working = model_cords(device)
       .filter(((cord, outlet)) => has_power[outlet] and scenario != :supply_fails(id, cord))
     if working.is_empty() { dark.push(id) }
-    for (_, outlet) in working { loads[outlet] += F64(device.draw) / F64(working.size) }
+    for (_, outlet) in working {
+      match device.draw {
+        :milliamps(amount) => milliamps[outlet] += F64(amount) / F64(working.size)
+        :watts(amount) => watts[outlet] += F64(amount) / F64(working.size)
+      }
+    }
   }
 
   for id, node in reverse room.nodes {
     if model_inputs(node).first_where(input => has_power[input]) is some(source) {
-      loads[source] += loads[id]
+      milliamps[source] += milliamps[id]
+      watts[source] += watts[id]
     }
   }
 
-  Outcome { loads, dark }
+  volts = room.voltage else return Outcome { loads: milliamps, dark }
+  milliwatts =
+    List.filled_by(room.nodes.size, id => milliamps[id] * F64(volts) + 1000.0 * watts[id])
+  Outcome { loads: milliwatts.map(power => power / F64(volts)), dark }
 }
 
 fn model_accepts(room: Room, scenario: Scenario, device: DeviceId) -> Bool {
@@ -150,12 +163,13 @@ fn model_audit(room: Room) -> Audit {
 
 // With small numbers, loads often land on a limit or just beside it.
 type Rating = Int where 0 <= it <= 60
-type Draw = Int where 0 <= it <= 15
+type Amount = Int where 0 <= it <= 15
 
 test "the audit matches a slow model" (
   continuous: current.Percent,
   breakers: List<(u8, Rating, u8?)>,
-  plugs: List<(Draw, u8, u8?)>,
+  voltage: current.Volts?,
+  plugs: List<(Amount, Bool, u8, u8?)>,
   sign_offs: List<u8?>,
 ) {
   var nodes: List<Node> = [Node { name: "A" }, Node { name: "B" }]
@@ -166,7 +180,13 @@ test "the audit matches a slow model" (
   }
 
   var devices = List<Device>()
-  for (draw, first, second) in plugs {
+  for (amount, is_in_watts, first, second) in plugs {
+    draw: Draw = if is_in_watts and voltage is not none {
+      :watts(amount)
+    } else {
+      :milliamps(amount)
+    }
+
     cords: Cords = match second {
       none => :single(Int(first) % nodes.size)
       some(other) => :dual(Int(first) % nodes.size, Int(other) % nodes.size)
@@ -175,7 +195,7 @@ test "the audit matches a slow model" (
     devices.push(Device { name: "", draw, cords })
   }
 
-  unsigned = Room(continuous, nodes, devices)
+  unsigned = Room(continuous, nodes, devices, voltage)
   expect run(unsigned) == model_audit(unsigned)
 
   // A device is signed off up to any one of the nodes whose failure leaves it dark.
@@ -189,6 +209,6 @@ test "the audit matches a slow model" (
     if not tops.is_empty() { device.accepted_up_to = tops[Int(pick) % tops.size] }
   }
 
-  signed = Room(continuous, nodes, devices)
+  signed = Room(continuous, nodes, devices, voltage)
   expect run(signed) == model_audit(signed)
 }

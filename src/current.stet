@@ -1,18 +1,29 @@
 // Amounts of current, and the two places where they're rounded.
 
-// Loads are added up doubled, so this is the most that an Int can account for.
+// The most that a rating can be, or all of a room's draws together.
 pub const max_milliamps = Int.max_value() / 2
 
 pub type Milliamps = Int where 0 <= it <= max_milliamps
 
-// Twice a current, in milliamps. Half of an odd draw isn't a whole number, but twice that half is,
-// so doubled loads can be added and shifted without any rounding.
-pub type Doubled = Int
+pub type Watts = Int where it >= 0
+pub type Volts = Int where 1 <= it <= 1000
+
+// What a device draws, in the unit that the file gives.
+pub type Draw = milliamps(Milliamps) | watts(Watts)
+
+// What a room's currents are multiplied by, so that every draw is a whole number. 640 W at 120 V
+// isn't a whole number of milliamps, but 120 times that current is.
+pub type Scale = Volts
+
+// A current in milliamps, times the room's scale.
+pub type Scaled = i128
+
+// Twice a scaled current. Half of an odd draw isn't a whole number, but twice that half is, so
+// doubled loads can be added and shifted without any rounding.
+pub type Doubled = i128
 
 type Amps = Decimal(3)
 pub type Hundredths = Decimal(2)
-
-pub type Volts = Int where 1 <= it <= 1000
 
 // The part of its rating that a breaker may carry continuously.
 pub type Percent = Hundredths where 0 < it <= 100
@@ -69,6 +80,18 @@ pub fn format(milliamps: Int) -> Text {
   "{Amps.units(milliamps)} A"
 }
 
+// A room with no voltage has no draws in watts, so its currents are whole already.
+pub fn scale(voltage: Volts?) -> Scale { voltage else 1 }
+
+pub fn Draw.scaled(self, voltage: Volts?) -> Scaled {
+  proved require self is :milliamps(_) or voltage is not none
+
+  match self {
+    :milliamps(milliamps) => i128(milliamps) * scale(voltage)
+    :watts(watts) => i128(watts) * 1000  // Milliamps times volts are milliwatts.
+  }
+}
+
 // Rounds down, so that a breaker is never allowed more than its share.
 pub fn derate(rating: Milliamps, percent: Percent) -> Milliamps {
   claim result * 10_000 <= rating * percent.units < (result + 1) * 10_000
@@ -81,13 +104,20 @@ pub fn derate(rating: Milliamps, percent: Percent) -> Milliamps {
 }
 
 // Rounds up, so that a load is never understated.
-pub fn halve(load: Doubled) -> Int {
-  claim load <= 2 * result <= load + 1
+pub fn to_milliamps(load: Doubled, voltage: Volts?) -> Int {
+  claim 2 * scale(voltage) * (result - 1) < load <= 2 * scale(voltage) * result
 
-  load.ceil_div(2)
+  Int(-(-load).floor_div(2 * scale(voltage)))
 }
 
 // If the rounded load is within the rounded limit, the exact load is within the exact limit.
-pub proof fn rounding_hides_nothing(load: Doubled, rating: Milliamps, percent: Percent) {
-  claim if halve(load) <= derate(rating, percent) { load * 10_000 <= 2 * rating * percent.units }
+pub proof fn rounding_hides_nothing(
+  load: Doubled,
+  voltage: Volts?,
+  rating: Milliamps,
+  percent: Percent,
+) {
+  claim if to_milliamps(load, voltage) <= derate(rating, percent) {
+    load * 10_000 <= 2 * scale(voltage) * rating * percent.units
+  }
 }

@@ -31,7 +31,7 @@ fn cord_load(room: Room, scenario: Scenario, device: DeviceId, cord: Cord) -> Do
   claim result == rules.cord_load(room, scenario, device, cord)
 
   if not is_live(room, scenario, device, cord) { return 0 }
-  draw = room.devices[device].draw
+  draw = room.devices[device].draw.scaled(room.voltage)
   if is_live(room, scenario, device, cord.other()) { draw } else { 2 * draw }
 }
 
@@ -65,7 +65,7 @@ fn add_up_normal_loads(room: Room) -> List<Doubled> {
   claim result.size == room.nodes.size
   claim every node, load in result { load == rules.load(room, :normal, node) }
 
-  var loads = List.filled(room.nodes.size, 0)
+  var loads = List.filled(room.nodes.size, Doubled(0))
   for device in 0..room.devices.size {
     invariant every node, load in loads {
       load == range_list(0, device).sum(added => rules.device_load_at(room, :normal, added, node))

@@ -19,7 +19,7 @@ fn network_with(devices: Str) -> Network { Network(layout.parse("{wiring}\n{devi
 fn Network.milliamps(self, scenario: Scenario) -> List<Int> {
   var loads = copy @normal_loads
   for node, shift in @shifts(scenario) { loads[node] += shift }
-  loads.map(load => current.halve(load))
+  loads.map(load => current.to_milliamps(load, @room.voltage))
 }
 
 test "a server splits its draw, and pulls it all from the side that survives" {
@@ -56,6 +56,6 @@ test "a device with one cord goes dark with its supply" {
 
 test "the largest draw shifts without overflow" {
   most = current.max_milliamps
-  network = network_with("device web {most}mA on a1 a2")
+  network = network_with("device web {most}mA on a1 a2\n{each("", "voltage 1000V")}")
   expect network.milliamps(:node_fails(a2)) == [most, 0, most, most, 0, 0]
 }

@@ -1,5 +1,5 @@
 // Reads the file that describes a room. README.md gives the format.
-import ./current { Milliamps, Percent, Volts }
+import ./current { Milliamps, Percent, Scaled, Volts }
 import ./lifelines { Lifelines }
 import ./room { Breaker, Cords, Device, DeviceId, Node, NodeId, Room }
 import ./syntax { Words }
@@ -120,7 +120,7 @@ type Draft {
   nodes: List<Node> = [],
   devices: List<Device> = [],
   names: Map<Text, Named> = Map(),
-  total_draw: Milliamps = 0,
+  total_draw: Scaled = 0,
   lifelines: Lifelines = Lifelines(),  // Only an `accept` line brings these up to date.
 }
   claim every id, node in @nodes { @names.get(node.name) == :node(id) }
@@ -134,6 +134,7 @@ type Draft {
   }
   claim @lifelines.are_true_of(@nodes)
   claim every device in @devices { not device.has_stale_sign_off(@nodes) }
+  claim every device in @devices { device.draw is :milliamps(_) or @voltage is not none }
 
 type Named = node(NodeId) | device(DeviceId)
 
@@ -228,6 +229,7 @@ fn Draft.set_voltage(edit self, text: Str) {
   if @voltage is not none { fail Problem.repeated(:voltage) }
   volts = current.parse_volts(text) else fail Problem.bad_voltage(text)
   @voltage = volts
+  @total_draw *= volts  // The scale has been 1 until now.
 }
 
 // A breaker needs a parent, so nothing can be in `nodes` before the feeds are.
@@ -260,11 +262,15 @@ fn Draft.add_node(edit self, take node: Node) {
 }
 
 fn Draft.add_device(edit self, name: Str, draw: Str, cords: Cords) {
-  device = Device { name, draw: milliamps(draw), cords }
+  device = Device { name, draw: :milliamps(milliamps(draw)), cords }
   @check_name(name)
 
   // No load is ever above the total draw, so this keeps the audit's sums from overflowing.
-  @total_draw = Milliamps.of(@total_draw + device.draw) else fail Problem.too_much_draw
+  @total_draw += device.draw.scaled(@voltage)
+  if @total_draw > i128(current.max_milliamps) * current.scale(@voltage) {
+    fail Problem.too_much_draw
+  }
+
   @names[name] = :device(@devices.size)
   @devices.push(device)
 }

@@ -32,8 +32,8 @@ test "every kind of line is read" {
     Node { name: "ats", breaker: Breaker { parent: 3, rating: 15_000, backup: 0 } },
   ]
   expect parsed.devices == [
-    Device { name: "web", draw: 1250, cords: :dual(2, 3) },
-    Device { name: "kvm", draw: 0, cords: :single(3), accepted_up_to: 2 },
+    Device { name: "web", draw: :milliamps(1250), cords: :dual(2, 3) },
+    Device { name: "kvm", draw: :milliamps(0), cords: :single(3), accepted_up_to: 2 },
   ]
 }
 
@@ -159,6 +159,14 @@ test "draws that are too large to add up are refused" {
   expect complaint(file) == "accepted"
   expect complaint(file + "device t 1mA on a")
     == "line 5: the draws add up to more than 4611686018427387903mA"
+}
+
+test "a voltage doesn't move that limit, wherever it's given" {
+  large = "device s 4611686018427387902mA on a\n"
+  file = start + each("voltage 1000V\n{large}", "{large}voltage 1000V\n")
+  expect complaint(file + "device t 1mA on a") == "accepted"
+  expect complaint(file + "device t 2mA on a")
+    == "line 6: the draws add up to more than 4611686018427387903mA"
 }
 
 test "the room has every breaker and device of its file, with its figures and wiring" (

@@ -1,6 +1,6 @@
 // A room's wiring: two feeds, the breakers and transfer switches below them, and the devices that
 // plug into those.
-import ./current { Milliamps, Percent, Volts }
+import ./current { Draw, Milliamps, Percent, Volts }
 import ./lifelines { Lifelines, is_cut_off }
 
 pub type NodeId = Size    // A position in `Room.nodes`.
@@ -21,7 +21,7 @@ pub type Cords = single(NodeId) | dual(NodeId, NodeId)
 
 // `accepted_up_to` is the highest node whose failure may leave the device dark, if that risk has
 // been signed off.
-pub data Device { name: Text, draw: Milliamps, cords: Cords, accepted_up_to: NodeId? = none }
+pub data Device { name: Text, draw: Draw, cords: Cords, accepted_up_to: NodeId? = none }
 
 pub table Cord | number: Int {
   first        | 1
@@ -77,6 +77,7 @@ pub type Room {
     and every device in devices { device.plugs_within(nodes.size) }
   claim @lifelines.are_true_of(@nodes) and @lifelines.next.size == @nodes.size
   claim every device in @devices { not device.has_stale_sign_off(@nodes) }
+  claim every device in @devices { device.draw is :milliamps(_) or @voltage is not none }
 
 pub fn Room.new(
   continuous: Percent,
@@ -85,6 +86,7 @@ pub fn Room.new(
   voltage: Volts? = none,
 ) -> Room {
   proved require every device in devices { not device.has_stale_sign_off(nodes) }
+  proved require every device in devices { device.draw is :milliamps(_) or voltage is not none }
 
   var lifelines = Lifelines()
   lifelines.catch_up(nodes)

@@ -25,8 +25,8 @@ test "a breaker has a limit, and a feed has none" {
 }
 
 test "a device has one outlet for each cord" {
-  single = Device { name: "kvm", draw: 1, cords: :single(2) }
-  dual = Device { name: "web", draw: 1, cords: :dual(2, 3) }
+  single = Device { name: "kvm", draw: :milliamps(1), cords: :single(2) }
+  dual = Device { name: "web", draw: :milliamps(1), cords: :dual(2, 3) }
   expect single.outlet(:first) == 2 and single.outlet(:second) is none
   expect dual.outlet(:first) == 2 and dual.outlet(:second) == 3
 }

@@ -97,9 +97,20 @@ pub spec fn accepted_failure_count(room: Room, device: DeviceId) -> Int {
         })
 }
 
-// This and the loads below are doubled, and so they're exact.
+pub spec fn scale(room: Room) -> Int { room.voltage else 1 }
+
+// A device's current in milliamps, times the room's scale. A draw in watts is divided by the
+// voltage, which is the scale, so the two cancel.
+pub spec fn draw(room: Room, device: Device) -> Int {
+  match device.draw {
+    :milliamps(amount) => amount * scale(room)
+    :watts(watts) => 1000 * watts
+  }
+}
+
+// This and the loads below are scaled and doubled, and so they're exact.
 pub spec fn demand(room: Room, scenario: Scenario, device: Int) -> Int {
-  if is_powered(room, scenario, device) { 2 * room.devices[device].draw } else { 0 }
+  if is_powered(room, scenario, device) { 2 * draw(room, room.devices[device]) } else { 0 }
 }
 
 pub spec fn cord_load(room: Room, scenario: Scenario, device: Int, cord: Cord) -> Int {
@@ -132,7 +143,7 @@ pub spec fn load(room: Room, scenario: Scenario, node: Int) -> Int {
 }
 
 pub spec fn milliamps(room: Room, scenario: Scenario, node: Int) -> Int {
-  load(room, scenario, node).ceil_div(2)
+  load(room, scenario, node).ceil_div(2 * scale(room))
 }
 
 // Says that no single failure, and not normal running either, puts more on a node than `worst`
@@ -357,6 +368,7 @@ pub proof fn sign_off_changes_nothing_else(
 ) {
   require device < room.devices.size
   require signed.continuous == room.continuous and signed.nodes == room.nodes
+  require signed.voltage == room.voltage
   require signed.devices
     == room.devices.with_item_at(device, Device { ..room.devices[device], accepted_up_to: top })
   claim every node: NodeId {
@@ -399,8 +411,8 @@ pub proof fn headroom_is_real(room: Room, worst: Scenario, node: NodeId, breaker
   claim (headroom(room, worst, node) < 0) == is_ever_overloaded(room, node)
   claim every scenario: Scenario {
     if can_happen(room, scenario) {
-      (load(room, scenario, node) + 2 * headroom(room, worst, node)) * 10_000
-        <= 2 * breaker.rating * room.continuous.units
+      (load(room, scenario, node) + 2 * scale(room) * headroom(room, worst, node)) * 10_000
+        <= 2 * scale(room) * breaker.rating * room.continuous.units
     }
   }
 }
@@ -414,12 +426,15 @@ pub proof fn headroom_is_safe_to_use(
   larger: Room,
 ) {
   require larger.continuous == room.continuous and larger.nodes == room.nodes
-  require larger.devices == room.devices + [added]
-  require is_worst_case(room, worst, node) and added.draw <= headroom(room, worst, node)
+  require larger.voltage == room.voltage and larger.devices == room.devices + [added]
+  require is_worst_case(room, worst, node)
+  require draw(room, added) <= scale(room) * headroom(room, worst, node)
   claim not is_ever_overloaded(larger, node)
 
   prove every scenario: Scenario {
-    if can_happen(larger, scenario) { load(larger, scenario, node) <= 2 * limit(room, node) }
+    if can_happen(larger, scenario) {
+      load(larger, scenario, node) <= 2 * scale(room) * limit(room, node)
+    }
   } by {
     // To the devices that were there already, the new one's supply failing is normal running.
     before: Scenario = if can_happen(room, scenario) { scenario } else { :normal }
@@ -428,6 +443,6 @@ pub proof fn headroom_is_safe_to_use(
     }
 
     // So the load grows by the new device's draw at most.
-    prove load(larger, scenario, node) <= load(room, before, node) + 2 * added.draw
+    prove load(larger, scenario, node) <= load(room, before, node) + 2 * draw(room, added)
   }
 }

@@ -1,6 +1,6 @@
 // Makes up rooms for the tests, each with a file that describes it. The room is built directly, and
 // nothing here calls the code that reads or writes a figure.
-import ./current { Percent, Volts }
+import ./current { Draw, Percent, Volts }
 import ./room { Breaker, Cords, Device, Node, NodeId, Room, feed_count }
 
 // With small figures, loads often land on a limit or just beside it.
@@ -79,7 +79,7 @@ pub fn describe(sample: Sample) -> Described {
       words = ["voltage", "{volts}V"]
       voltage = volts
     } else if plug_in(name, line.entry, nodes.size) is some(device) {
-      words = ["device", name, line.spell(device.draw), "on"]
+      words = ["device", name, line.spell_draw(device.draw), "on"]
       for outlet in outlets(device) { words.push(nodes[outlet].name) }
       devices.push(device)
     }
@@ -101,12 +101,12 @@ fn plug_in(name: Str, entry: Entry, node_count: Int) -> Device? {
   match entry {
     :single(figure, only) => Device {
       name,
-      draw: figure.milliamps(),
+      draw: :milliamps(figure.milliamps()),
       cords: :single(pick_breaker(only, node_count)),
     }
     :dual(figure, first, second) => {
       cords: Cords = :dual(pick_breaker(first, node_count), pick_breaker(second, node_count))
-      Device { name, draw: figure.milliamps(), cords }
+      Device { name, draw: :milliamps(figure.milliamps()), cords }
     }
     :breaker(_, _) | :transfer(_, _, _) | :accept(_, _) | :voltage(_) | :nothing => none
   }
@@ -159,6 +159,13 @@ fn Figure.milliamps(self) -> Int {
 fn Line.spell(self, milliamps: Int) -> Text {
   if not @is_in_amps { return "{milliamps}mA" }
   if milliamps % 1000 == 0 { "{milliamps / 1000}A" } else { "{in_amps(milliamps)}A" }
+}
+
+fn Line.spell_draw(self, draw: Draw) -> Text {
+  match draw {
+    :milliamps(milliamps) => @spell(milliamps)
+    :watts(watts) => "{watts}W"
+  }
 }
 
 pub fn in_amps(milliamps: Int) -> Text {

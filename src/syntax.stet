@@ -85,7 +85,8 @@ pub spec fn states_device(statement: Words, nodes: [Node], device: Device) -> Bo
   }
 
   statement[1] == device.name.bytes
-    and current.spells(statement[2], device.draw)
+    and device.draw is :milliamps(milliamps)
+    and current.spells(statement[2], milliamps)
     and statement[3] == "on"
     and has_cords
 }
