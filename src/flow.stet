@@ -176,6 +176,7 @@ pub fn Network.shifts(self, scenario: Scenario) -> Map<NodeId, Doubled> {
 
   affected = @affected(scenario)
   var shifts = Map<NodeId, Doubled>()
+  shifts.reserve(8)  // Most failures move the load on two short paths, so this seldom has to grow.
   for at, device in affected {
     invariant every node: NodeId {
       (shifts.get(node) else 0)
