@@ -38,6 +38,20 @@ test "halves are added up before they're rounded" {
   expect audit_of("device x 1mA on a b\ndevice y 1mA on a b").normal_loads == [1, 1, 1, 1]
 }
 
+test "watts that come to exactly the limit pass, though no one device draws whole milliamps" {
+  full = "voltage 120V\ndevice x 640W on a b\ndevice y 640W on a b\ndevice z 640W on a b\n"
+  expect audit_of(full).passes()
+  expect audit_of(full).peaks[strip_a].load == 16_000
+  expect audit_of(full + "device straw 1mA on a b").findings[0]
+    == overload(:node_fails(feed_a), strip_b, 16_001)
+}
+
+test "a thousandth of a milliamp too much is an overload" {
+  // 1 W at 999 V is 1.001 mA.
+  expect audit_of("voltage 999V\ndevice x 15999mA on a b\ndevice y 1W on a b").findings[0]
+    == overload(:node_fails(feed_a), strip_b, 16_001)
+}
+
 test "equipment that can go dark fails the layout, even if it draws nothing" {
   audit = audit_of("device kvm 0A on a")
   expect not audit.passes()

@@ -23,6 +23,7 @@ pub type Scaled = i128
 pub type Doubled = i128
 
 type Amps = Decimal(3)
+type Kilowatts = Decimal(3)
 pub type Hundredths = Decimal(2)
 
 // The part of its rating that a breaker may carry continuously.
@@ -34,6 +35,23 @@ pub spec fn spells(word: [u8], milliamps: Int) -> Bool {
   word.strip_suffix("A")?.utf8() is some(number)
     and number.size <= Size.max_items()
     and Amps.read(number)?.units == milliamps
+}
+
+pub spec fn spells_watts(word: [u8], watts: Int) -> Bool {
+  if word.strip_suffix("kW") is some(figure) {
+    return figure.utf8() is some(number)
+      and number.size <= Size.max_items()
+      and Kilowatts.read(number)?.units == watts
+  }
+
+  word.strip_suffix("W") is some(digits) and parsed_int(digits) == watts
+}
+
+pub spec fn spells_draw(word: [u8], draw: Draw) -> Bool {
+  match draw {
+    :milliamps(milliamps) => spells(word, milliamps)
+    :watts(watts) => spells_watts(word, watts)
+  }
 }
 
 pub spec fn spells_percent(word: [u8], percent: Percent) -> Bool {
@@ -56,6 +74,19 @@ pub fn parse(text: Str) -> Milliamps? {
   if text.strip_suffix("mA") is some(digits) { return Milliamps.of(try digits.to_int()) }
   amps = try Amps.read(try text.strip_suffix("A"))
   Milliamps.of(amps.units)
+}
+
+// Reads "520W" or "1.04kW". A fraction of a watt is refused, and never rounded.
+pub fn parse_watts(text: Str) -> Watts? {
+  claim every watts: Watts { (result == watts) == spells_watts(text, watts) }
+
+  if text.strip_suffix("kW") is some(number) {
+    kilowatts = try Kilowatts.read(number)
+    return Watts.of(kilowatts.units)
+  }
+
+  digits = try text.strip_suffix("W")
+  Watts.of(try digits.to_int())
 }
 
 // Reads "80%" or "62.5%".

@@ -32,6 +32,20 @@ test "a percentage is above 0 and at most 100" {
   expect parse_percent(each("80", "0.8", "%", "0%", "-5%", "100.01%", "66.666%")) is none
 }
 
+test "a power is read in watts or kilowatts" {
+  expect parse_watts("520W") == 520
+  expect parse_watts("1.04kW") == 1040
+  expect parse_watts("3kW") == 3000
+  expect parse_watts("0.001kW") == 1
+  expect parse_watts(each("0W", "0kW")) == 0
+}
+
+test "a power needs its exact unit, and has to be whole watts" {
+  expect parse_watts(each("W", "kW", "520", "520w", "1KW", "1kw", "1mW", "1MW", "520VA")) is none
+  expect parse_watts(each("350.5W", "350.0W", "1.0405kW", "1,040W", "-1W", "-1kW")) is none
+  expect parse_watts(each("9223372036854775808W", "9223372036854776kW")) is none
+}
+
 test "a voltage is whole volts, from 1 to 1000" {
   expect parse_volts("208V") == 208
   expect parse_volts("1V") == 1

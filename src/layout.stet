@@ -1,5 +1,5 @@
 // Reads the file that describes a room. README.md gives the format.
-import ./current { Milliamps, Percent, Scaled, Volts }
+import ./current { Draw, Milliamps, Percent, Scaled, Volts }
 import ./lifelines { Lifelines }
 import ./room { Breaker, Cords, Device, DeviceId, Node, NodeId, Room }
 import ./syntax { Words }
@@ -24,6 +24,8 @@ pub type Problem =
   | bad_percent(Text)
   | bad_voltage(Text)
   | bad_current(Text)
+  | bad_power(Text)
+  | no_voltage
   | unprintable_name
   | name_taken(Text)
   | unknown_source(Text)
@@ -262,7 +264,7 @@ fn Draft.add_node(edit self, take node: Node) {
 }
 
 fn Draft.add_device(edit self, name: Str, draw: Str, cords: Cords) {
-  device = Device { name, draw: :milliamps(milliamps(draw)), cords }
+  device = Device { name, draw: @draw(draw), cords }
   @check_name(name)
 
   // No load is ever above the total draw, so this keeps the audit's sums from overflowing.
@@ -295,6 +297,14 @@ fn Draft.add_sign_off(edit self, name: Str, top_name: Str) {
 fn Draft.check_name(self, name: Str) {
   if name.chars.any(char => char.is_unsafe_to_print()) { fail Problem.unprintable_name }
   if @names.has(name) { fail Problem.name_taken(name) }
+}
+
+// A "w" isn't a unit, but it shows which of the two messages will help.
+fn Draft.draw(self, text: Str) -> Draw {
+  if not (text.ends_with("W") or text.ends_with("w")) { return :milliamps(milliamps(text)) }
+  watts = current.parse_watts(text) else fail Problem.bad_power(text)
+  if @voltage is none { fail Problem.no_voltage }
+  :watts(watts)
 }
 
 fn Draft.source(self, name: Str) -> NodeId {
@@ -337,6 +347,10 @@ fn Problem.message(self) -> Text {
       "`{word}` isn't a current such as 16A, 1.25A or 1250mA, "
         + "in whole milliamps from 0 to {current.max_milliamps}"
     }
+    :bad_power(word) => {
+      "`{word}` isn't a power such as 520W or 1.04kW, in whole watts from 0 to {Int.max_value()}"
+    }
+    :no_voltage => "a draw in watts needs a `voltage` line above it"
     :unprintable_name => "a name can't contain a control character"
     :name_taken(name) => "the name `{name}` is already taken"
     :unknown_source(name) =>

@@ -20,6 +20,7 @@ test "every kind of line is read" {
     accept kvm up to panel
     continuous 62.5%
     voltage 208V
+    device gpu 1.04kW on ats
     """
   parsed = parse(file)
   expect parsed.continuous == 62.5
@@ -34,6 +35,7 @@ test "every kind of line is read" {
   expect parsed.devices == [
     Device { name: "web", draw: :milliamps(1250), cords: :dual(2, 3) },
     Device { name: "kvm", draw: :milliamps(0), cords: :single(3), accepted_up_to: 2 },
+    Device { name: "gpu", draw: :watts(1040), cords: :single(4) },
   ]
 }
 
@@ -154,6 +156,19 @@ test "a room has one voltage or none" {
     == "line 5: there's already a `voltage` line"
 }
 
+test "a draw in watts needs a voltage above it, even if it's nothing" {
+  draw = each("520W", "1.04kW", "0W")
+  expect complaint("{start}device s {draw} on a\n{each("", "voltage 208V")}")
+    == "line 4: a draw in watts needs a `voltage` line above it"
+}
+
+test "a wrong power is refused" {
+  draw = each("350.5W", "1.0405kW", "-1W", "520w", "1KW")
+  expect complaint("{start}voltage 208V\ndevice s {draw} on a")
+    == "line 5: `{draw}` isn't a power such as 520W or 1.04kW, "
+      + "in whole watts from 0 to 9223372036854775807"
+}
+
 test "draws that are too large to add up are refused" {
   file = start + "device s 4611686018427387903mA on a\n"
   expect complaint(file) == "accepted"
@@ -164,8 +179,8 @@ test "draws that are too large to add up are refused" {
 test "a voltage doesn't move that limit, wherever it's given" {
   large = "device s 4611686018427387902mA on a\n"
   file = start + each("voltage 1000V\n{large}", "{large}voltage 1000V\n")
-  expect complaint(file + "device t 1mA on a") == "accepted"
-  expect complaint(file + "device t 2mA on a")
+  expect complaint("{file}device t {each("1mA", "1W")} on a") == "accepted"
+  expect complaint("{file}device t {each("2mA", "2W", "9223372036854775807W")} on a")
     == "line 6: the draws add up to more than 4611686018427387903mA"
 }
 
@@ -202,6 +217,9 @@ table Slip      | line: Str {
   third_feed    | "feeds C D E"
   no_percent    | "continuous 80"
   no_volts      | "voltage 208"
+  half_a_watt   | "device new 0.5W on pdu pdu"
+  watt_breaker  | "breaker new 4kW from A"
+  watt_switch   | "transfer new 4000W from A B"
   hidden_device | "# note\rdevice new 1A on pdu pdu"
 }
 
@@ -220,5 +238,17 @@ test "no statement can be given twice" (sample: Sample) {
   for line in described.lines {
     if line.is_blank() or line.trim().starts_with("#") { continue }
     expect complaint("{described.file()}\n{line}").starts_with("line {described.lines.size + 1}: ")
+  }
+}
+
+test "without its voltage line, a file is refused at its first draw in watts" (sample: Sample) {
+  described = samples.describe(sample)
+  lines = described.lines.filter(line => not line.trim().starts_with("voltage"))
+  file = lines.join("\n")
+  if lines.find_where(line => line.contains("W")) is some(at) {
+    expect complaint(file) == "line {at + 1}: a draw in watts needs a `voltage` line above it"
+  } else {
+    room = described.room
+    expect parse(file) == Room(room.continuous, room.nodes, room.devices)
   }
 }

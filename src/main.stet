@@ -14,10 +14,12 @@ import ./rules
 // FILE may be - for standard input. It has lines like these:
 //
 //     continuous 80%
+//     voltage 208V
 //     feeds A B
 //     breaker pdu-a 20A from A
 //     breaker pdu-b 20A from B
 //     device web 2500mA on pdu-a pdu-b
+//     device db 520W on pdu-a pdu-b
 //     transfer ats 15A from pdu-a pdu-b
 //     device kvm 1A on ats
 //     accept kvm up to ats

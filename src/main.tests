@@ -59,7 +59,9 @@ test "bad input exits with 2, and gets no verdict" with scenarios {
 
 test "the help shows the file's format" with scenarios {
   with_tool(() => {
-    expect run_command("--help").stdout.contains("breaker pdu-a 20A from A\n")
+    help = run_command("--help").stdout
+    expect help.contains("breaker pdu-a 20A from A\n")
+    expect help.contains("voltage 208V\n") and help.contains("device db 520W on pdu-a pdu-b\n")
   })
 }
 
@@ -276,6 +278,161 @@ test "a stale or second sign-off, or a switch with one input, gets no verdict" w
   with_tool(() => {
     for (rest, message) in cases {
       expect run_command("-", input: start + rest)
+        == CommandResult { exit_code: 2, stderr: "rack-audit: {message}\n" }
+    }
+  })
+}
+
+test "a draw can be in watts or kilowatts" with scenarios {
+  input = """
+    voltage 208V
+    continuous 80%
+    feeds A B
+    breaker a 20A from A
+    breaker b 20A from B
+    device web 520W on a b
+    device db 1.04kW on a b
+    """
+  stdout = """
+    2 breakers and 2 devices. A breaker's limit is 80% of its rating.
+
+    Name    Rating     Limit   Normal    Worst  Headroom  Worst case
+    A            -         -  3.750 A  7.500 A         -  Feed B fails
+    B            -         -  3.750 A  7.500 A         -  Feed A fails
+    a     20.000 A  16.000 A  3.750 A  7.500 A   8.500 A  Feed B fails
+    b     20.000 A  16.000 A  3.750 A  7.500 A   8.500 A  Feed A fails
+
+    PASS: no overloaded breakers and no dark devices, in normal running and 8 single failures.
+
+    """
+  with_tool(() => {
+    expect run_command("-", input: input) == CommandResult { stdout }
+  })
+}
+
+test "a file can mix draws in amps and watts" with scenarios {
+  input = """
+    continuous 80%
+    feeds A B
+    breaker a 20A from A
+    breaker b 20A from B
+    device old 6A on a b
+    voltage 240V  # measured at the rack
+    device gpu 3kW on a b
+    device blank 0W on a b
+    """
+  stdout = """
+    2 breakers and 3 devices. A breaker's limit is 80% of its rating.
+
+    Name    Rating     Limit   Normal     Worst  Headroom  Worst case
+    A            -         -  9.250 A  18.500 A         -  Feed B fails
+    B            -         -  9.250 A  18.500 A         -  Feed A fails
+    a     20.000 A  16.000 A  9.250 A  18.500 A  -2.500 A  Feed B fails
+    b     20.000 A  16.000 A  9.250 A  18.500 A  -2.500 A  Feed A fails
+
+    Feed A fails:
+      OVERLOAD  b carries 18.500 A, 2.500 A over its limit
+
+    Feed B fails:
+      OVERLOAD  a carries 18.500 A, 2.500 A over its limit
+
+    Breaker a fails:
+      OVERLOAD  b carries 18.500 A, 2.500 A over its limit
+
+    Breaker b fails:
+      OVERLOAD  a carries 18.500 A, 2.500 A over its limit
+
+    FAIL: 2 overloaded breakers and 0 dark devices, in normal running and 10 single failures.
+
+    """
+  with_tool(() => {
+    expect run_command("-", input: input) == CommandResult { exit_code: 1, stdout }
+  })
+}
+
+test "a draw in watts moves with its switch" with scenarios {
+  input = """
+    continuous 80%
+    voltage 120V
+    feeds A B
+    breaker a 20A from A
+    breaker b 20A from B
+    transfer ats 15A from a b
+    device web 600W on a b
+    device kvm 60W on ats
+    accept kvm up to ats
+    """
+  stdout = """
+    2 breakers, 1 transfer switch and 2 devices. A breaker's limit is 80% of its rating.
+
+    Name    Rating     Limit   Normal    Worst  Headroom  Worst case
+    A            -         -  3.000 A  5.500 A         -  Feed B fails
+    B            -         -  2.500 A  5.500 A         -  Feed A fails
+    a     20.000 A  16.000 A  3.000 A  5.500 A  10.500 A  Feed B fails
+    b     20.000 A  16.000 A  2.500 A  5.500 A  10.500 A  Feed A fails
+    ats   15.000 A  12.000 A  0.500 A  0.500 A  11.500 A  Normal running
+
+    Accepted risks:
+      ACCEPTED  kvm goes dark in 2 failures, up to ats
+
+    PASS: no overloaded breakers and no dark devices, apart from 1 accepted risk, in normal running and 8 single failures.
+
+    """
+  with_tool(() => {
+    expect run_command("-", input: input) == CommandResult { stdout }
+  })
+}
+
+test "a voltage has no effect on a draw in amps" with scenarios {
+  input = """
+    voltage 1000V
+    continuous 80%
+    feeds A B
+    breaker a 20A from A
+    breaker b 20A from B
+    device web 2500mA on a b
+    """
+  stdout = """
+    2 breakers and 1 device. A breaker's limit is 80% of its rating.
+
+    Name    Rating     Limit   Normal    Worst  Headroom  Worst case
+    A            -         -  1.250 A  2.500 A         -  Feed B fails
+    B            -         -  1.250 A  2.500 A         -  Feed A fails
+    a     20.000 A  16.000 A  1.250 A  2.500 A  13.500 A  Feed B fails
+    b     20.000 A  16.000 A  1.250 A  2.500 A  13.500 A  Feed A fails
+
+    PASS: no overloaded breakers and no dark devices, in normal running and 6 single failures.
+
+    """
+  with_tool(() => {
+    expect run_command("-", input: input) == CommandResult { stdout }
+  })
+}
+
+test "a late, second or zero voltage, or a rating in watts, gets no verdict" with scenarios {
+  start = "continuous 80%\nfeeds A B\nbreaker a 20A from A\nbreaker b 20A from B\n"
+  cases: List<(Text, Text)> = [
+    (
+      "{start}device web 520W on a b\nvoltage 208V\n",
+      "line 5: a draw in watts needs a `voltage` line above it",
+    ),
+    (
+      "voltage 208V\n{start}voltage 208V\ndevice web 520W on a b\n",
+      "line 6: there's already a `voltage` line",
+    ),
+    (
+      "voltage 0V\n{start}device web 2A on a b\n",
+      "line 1: `0V` isn't a voltage such as 208V, in whole volts from 1 to 1000",
+    ),
+    (
+      "voltage 200V\n{start}breaker c 4kW from a\n",
+      "line 6: `4kW` isn't a current such as 16A, 1.25A or 1250mA, "
+        + "in whole milliamps from 0 to 4611686018427387903",
+    ),
+  ]
+  with_tool(() => {
+    for (input, message) in cases {
+      expect run_command("-", input: input)
         == CommandResult { exit_code: 2, stderr: "rack-audit: {message}\n" }
     }
   })

@@ -36,7 +36,7 @@ table Style | indent: Str | gap: Str | ending: Str {
   tagged    | ""          | " "      | "\t#pdu"
 }
 
-data Line { entry: Entry, stem: Stem, style: Style, is_in_amps: Bool }
+data Line { entry: Entry, stem: Stem, style: Style, has_large_unit: Bool, is_in_watts: Bool }
 
 pub data Sample { continuous: Percent, continuous_at: u8, lines: List<Line> }
 
@@ -78,7 +78,7 @@ pub fn describe(sample: Sample) -> Described {
     } else if line.entry is :voltage(volts) and voltage is none {
       words = ["voltage", "{volts}V"]
       voltage = volts
-    } else if plug_in(name, line.entry, nodes.size) is some(device) {
+    } else if plug_in(name, line, nodes.size, voltage) is some(device) {
       words = ["device", name, line.spell_draw(device.draw), "on"]
       for outlet in outlets(device) { words.push(nodes[outlet].name) }
       devices.push(device)
@@ -96,17 +96,17 @@ pub fn describe(sample: Sample) -> Described {
 }
 
 // Returns none if the entry isn't a device, or there's no breaker to plug it into yet.
-fn plug_in(name: Str, entry: Entry, node_count: Int) -> Device? {
+fn plug_in(name: Str, line: Line, node_count: Int, voltage: Volts?) -> Device? {
   if node_count <= feed_count { return none }
-  match entry {
+  match line.entry {
     :single(figure, only) => Device {
       name,
-      draw: :milliamps(figure.milliamps()),
+      draw: line.draw(figure, voltage),
       cords: :single(pick_breaker(only, node_count)),
     }
     :dual(figure, first, second) => {
       cords: Cords = :dual(pick_breaker(first, node_count), pick_breaker(second, node_count))
-      Device { name, draw: :milliamps(figure.milliamps()), cords }
+      Device { name, draw: line.draw(figure, voltage), cords }
     }
     :breaker(_, _) | :transfer(_, _, _) | :accept(_, _) | :voltage(_) | :nothing => none
   }
@@ -156,14 +156,21 @@ fn Figure.milliamps(self) -> Int {
   }
 }
 
+// A draw in watts takes the figure's number, as though its milliamps were watts.
+fn Line.draw(self, figure: Figure, voltage: Volts?) -> Draw {
+  amount = figure.milliamps()
+  if @is_in_watts and voltage is not none { :watts(amount) } else { :milliamps(amount) }
+}
+
 fn Line.spell(self, milliamps: Int) -> Text {
-  if not @is_in_amps { return "{milliamps}mA" }
+  if not @has_large_unit { return "{milliamps}mA" }
   if milliamps % 1000 == 0 { "{milliamps / 1000}A" } else { "{in_amps(milliamps)}A" }
 }
 
 fn Line.spell_draw(self, draw: Draw) -> Text {
   match draw {
     :milliamps(milliamps) => @spell(milliamps)
+    :watts(watts) if @has_large_unit => "{watts / 1000}.{(watts % 1000).zero_pad(3)}kW"
     :watts(watts) => "{watts}W"
   }
 }

@@ -85,8 +85,7 @@ pub spec fn states_device(statement: Words, nodes: [Node], device: Device) -> Bo
   }
 
   statement[1] == device.name.bytes
-    and device.draw is :milliamps(milliamps)
-    and current.spells(statement[2], milliamps)
+    and current.spells_draw(statement[2], device.draw)
     and statement[3] == "on"
     and has_cords
 }
