@@ -305,6 +305,12 @@ fn raised_loads(network: Network, scenario: Scenario) -> List<Reading> {
   } else {
     shifts = network.shifts(scenario)
     for node, shift in shifts {
+      invariant every reading in readings {
+        reading.node < network.room.nodes.size
+          and is_raised(network.room, scenario, reading.node)
+          and reading.load == rules.milliamps(network.room, scenario, reading.node)
+      }
+
       invariant every done: NodeId {
         if (shifts.get(done) else 0) > 0 and not _rest.has(done) {
           any reading in readings { reading.node == done }
@@ -313,6 +319,7 @@ fn raised_loads(network: Network, scenario: Scenario) -> List<Reading> {
 
       if shift > 0 {
         load = current.to_milliamps(network.normal_loads[node] + shift, network.room.voltage)
+        prove load == rules.milliamps(network.room, scenario, node)
         readings.push(Reading { node, load })
       }
     }

@@ -136,11 +136,11 @@ pub fn derate(rating: Milliamps, percent: Percent) -> Milliamps {
 
 // Rounds up, so that a load is never understated.
 pub fn to_milliamps(load: Doubled, voltage: Volts?) -> Int {
-  require load >= 0
   claim 2 * scale(voltage) * (result - 1) < load <= 2 * scale(voltage) * result
 
   milliamp = 2 * scale(voltage)
-  Int((load + milliamp - 1) / milliamp)
+  whole = load / milliamp
+  Int(if whole * milliamp < load { whole + 1 } else { whole })
 }
 
 // If the rounded load is within the rounded limit, the exact load is within the exact limit.
