@@ -209,3 +209,14 @@ test "every word of the report matches a plain model" (sample: Sample) {
   expect render(room, audited).lines().map(line => line.words().list().join(" "))
     == model_report(room, audited)
 }
+
+test "a room with no draws in watts gets one report, at any voltage or none" (
+  sample: Sample,
+  volts: current.Volts,
+) {
+  room = samples.describe(sample).room
+  devices = room.devices.filter(device => device.draw is :milliamps(_))
+  without = Room(room.continuous, room.nodes, devices)
+  with_voltage = Room(room.continuous, room.nodes, devices, volts)
+  expect render(with_voltage, audit.run(with_voltage)) == render(without, audit.run(without))
+}
