@@ -35,6 +35,14 @@ awk 'BEGIN {
 expect_exit 0 "$PROGRAM" hall
 expect_text out 'PASS: no overloaded breakers and no dark devices, in normal running and 205,102 '
 
+# The same hall in watts. No server draws whole milliamps, but each rack's add up as before, so
+# rounding them one by one, in either direction, would change the report.
+mv out in-amps
+{ echo 'voltage 120V'; sed 's/ 399mA / 47W /; s/ 401mA / 0.049kW /' hall; } > watts
+expect_text watts 'device s49.49.39 0.049kW on'
+expect_exit 0 "$PROGRAM" watts
+cmp out in-amps
+
 # One more milliamp overloads the rack's breaker and the row's, on each side.
 echo 'device straw 1mA on a7.7 b7.7' >> hall
 expect_exit 1 "$PROGRAM" - < hall
