@@ -51,6 +51,7 @@ command line or a file that's unreadable or has a mistake, and 3 if the report c
 | Line | Meaning |
 |-|-|
 | `continuous 80%` | The part of its rating that a breaker may carry, with up to two decimals. Required, once. |
+| `voltage 208V` | The room's one voltage, in whole volts from 1 to 1000. Optional, at most once, and above any draw in watts. |
 | `feeds A B` | The names of the two feeds. Required, once. |
 | `breaker NAME RATING from PARENT` | A breaker below a feed, a transfer switch or another breaker. |
 | `transfer NAME RATING from PREFERRED BACKUP` | A transfer switch. Each input is a feed, a breaker or another switch. |
@@ -61,9 +62,21 @@ Write a current as `16A`, `1.25A` or `1250mA`, in whole milliamps. A name is one
 case-sensitive, and is declared above the lines that use it. A word that begins with `#` starts a
 comment.
 
+A draw may also be in whole watts, as `520W`, or in kilowatts with up to three decimals, as `1.04kW`:
+
+```
+voltage 208V
+device web 520W on rack1-a rack1-b
+```
+
+Its current is its watts divided by the voltage, which here is 2.5 A. There's no power factor, so
+**where a datasheet gives both watts and volt-amps, write the volt-amps,** with `W` as the unit. No
+voltage is ever assumed. A file may mix watts and amps, and the voltage has no effect on the amps.
+Ratings and the report are always in amps.
+
 Two live cords carry half of a draw each, and one alone carries all of it. A breaker's load is added
 up exactly and then rounded up to a milliamp, and its limit is rounded down. A load may equal the
-limit.
+limit. So three servers of `640W` at `120V` come to exactly 16 A, though each draws 5333⅓ mA.
 
 Two mistakes can't be detected:
 
@@ -121,6 +134,8 @@ breaker holds for a transfer switch too.
 
 - The room has exactly the file's feeds, breakers, switches and devices, in order, each with its own
   name, figure and wiring, and it has the file's percentage.
+- It has the voltage on the file's one `voltage` line, or none if there's no such line. If any draw is
+  in watts, there is one.
 - A device is signed off exactly as an `accept` line says. None has two such lines, and the failure
   that each line names does leave its device dark.
 - Every other line is blank or a comment, and no comment hides a line behind an odd line break.
@@ -142,6 +157,9 @@ breaker holds for a transfer switch too.
   from it, and nothing if it has no power.
 - The two feeds together carry exactly what the powered devices draw. No breaker carries more of a
   device than it draws, and one that both cords draw through carries exactly that while it's powered.
+- A draw in watts counts as exactly its watts divided by the room's voltage. A load is rounded just
+  once, upward, by less than a milliamp, however many draws it has.
+- Giving a voltage to a room with no draws in watts changes no load, overload or blackout.
 - If it passes, the unrounded loads are within the unrounded limits too. No limit is above its
   breaker's rating.
 
@@ -169,14 +187,17 @@ those. Nothing shows that the file is complete.
 **Only tested:**
 
 - That a correct file isn't refused, and that a name has to be declared above the line that uses it.
+- That the `voltage` line has to be above the first draw in watts, and that it doesn't change a byte
+  of the report if there's no such draw.
 - The message and line number for a mistake, the exit code for a wrong command line, and the refusal
   of a name with a control character.
 - The order of the failures' sections and their lines, that none is repeated, and that a tie for the
   worst case goes to the first.
 
 The tests read generated files back, with and without a mistake, compare the audit and the report
-with plain models on generated rooms, and run the built program on 100,000 servers, with and without
-switches and sign-offs. They also run this page's command for trying new equipment.
+with plain models on generated rooms, and run the built program on 100,000 servers, in amps and in
+watts, and with and without switches and sign-offs. They also run this page's command for trying new
+equipment.
 
 **Checked at run time:** that the wiring leads back to the feeds with no loops, that indexes are in
 range and that no sum overflows. If one of those failed, the program would stop without a verdict.
