@@ -426,11 +426,6 @@ pub proof fn voltage_leaves_amps_alone(room: Room, with_voltage: Room, scenario:
   prove every node: NodeId {
     load(with_voltage, scenario, node) == scale(with_voltage) * load(room, scenario, node)
   } by {
-    prove every device in 0..room.devices.size {
-      device_load_at(with_voltage, scenario, device, node)
-        == scale(with_voltage) * device_load_at(room, scenario, device, node)
-    }
-
     sum_scaled(
       range_list(0, room.devices.size),
       scale(with_voltage),
