@@ -124,44 +124,52 @@ already has one.
 
 ## What's proved, and what's only tested
 
-The proofs run from the file's bytes to what's printed. They compare the code with three plain
-statements: src/syntax.stet for the file, src/rules.stet for the loads, and src/wording.stet for the
-report. The rules take their account of the wiring from the spec functions in src/room.stet and
-src/lifelines.stet. The proofs cover every run that finishes without a panic. What they say of a
-breaker holds for a transfer switch too.
+The proofs run from the file's bytes to what's printed, and cover every run that doesn't crash. What
+they say of a breaker holds for a transfer switch too. A sign-off is an `accept` line.
+
+They compare the code with plain statements of what it should do: src/syntax.stet for the file,
+src/rules.stet for the loads, parts of src/room.stet and src/lifelines.stet for the wiring, and
+src/wording.stet for the report.
 
 **Proved of reading,** for any file that isn't refused:
 
 - The room has exactly the file's feeds, breakers, switches and devices, in order, each with its own
   name, figure and wiring, and it has the file's percentage.
 - It has the voltage on the file's one `voltage` line, or none if there's no such line. If any draw is
-  in watts, there is one.
+  in watts, the file has that line.
 - A device is signed off exactly as an `accept` line says. None has two such lines, and the failure
   that each line names does leave its device dark.
 - Every other line is blank or a comment, and no comment hides a line behind an odd line break.
 - No two feeds, breakers or devices share a name, so the wiring can be read in only one way, and a
-  line can't count twice.
+  line that's pasted twice can't count twice.
 
-**Proved of the audit:**
+**Proved of the loads,** before they're rounded. The report rounds each one up by itself, so its
+figures may not add up to the milliamp: two feeds that show 6.476 A each can be sharing 12.951 A.
 
-- It passes exactly when no breaker is overloaded and every blackout is accepted, in normal running
-  and after every single failure.
-- Every overload that it finds is real and has the right load, after the rounding above. It finds all
-  those of normal running, and under each failure, all that the failure causes or adds to.
-- It finds exactly the devices that each failure leaves dark, and accepts exactly the blackouts that
-  their own `accept` lines describe.
-- Adding, changing or removing a sign-off changes no load, hides no overload and excuses no other
-  device. It never covers a failure further up that cuts the power to what it names.
-- A powered switch draws from exactly one input, which has power, and is the preferred one if that
-  has. Every feed and breaker carries just what's plugged into it and the loads of those that draw
-  from it, and nothing if it has no power.
-- The two feeds together carry exactly what the powered devices draw. No breaker carries more of a
-  device than it draws, and one that both cords draw through carries exactly that while it's powered.
-- A draw in watts counts as exactly its watts divided by the room's voltage. A load is rounded just
-  once, upward, by less than a milliamp, however many draws it has.
-- Giving a voltage to a room with no draws in watts changes no load, overload or blackout.
-- If it passes, the unrounded loads are within the unrounded limits too. No limit is above its
+- A draw in watts counts as exactly its watts divided by the room's voltage.
+- The two feeds together carry exactly what the powered devices draw.
+- Every feed and breaker carries just what's plugged into it, plus the loads of the breakers that
+  draw from it. It carries nothing if it has no power.
+- No breaker carries more of a device than the device draws. If both cords draw through it, it
+  carries exactly that draw while the device has power.
+- A powered switch draws from exactly one input: the preferred one if that has power, and otherwise
+  the backup, which then has power.
+
+**Proved of the audit,** where a breaker is overloaded if its load, rounded up to a milliamp, is over
+its limit:
+
+- A layout passes exactly when no breaker is overloaded and every blackout is accepted, in normal
+  running and after every single failure.
+- A load is rounded just once, upward, by less than a milliamp, however many draws it has. If a
+  layout passes, the unrounded loads are within the unrounded limits too. No limit is above its
   breaker's rating.
+- Every overload that the audit finds is real and has the right load. It finds all those of normal
+  running, and under each failure, all that the failure causes or adds to.
+- It finds exactly the devices that each failure leaves dark, and accepts exactly the blackouts that
+  their own sign-offs describe.
+- Adding, changing or removing a sign-off changes no load, hides no overload and excuses no other
+  device. `accept kvm up to ats` never covers a failure further up that leaves `ats` without power.
+- Giving a voltage to a room with no draws in watts changes no load, overload or blackout.
 
 **Proved of the report:**
 
@@ -200,4 +208,4 @@ watts, and with and without switches and sign-offs. They also run this page's co
 equipment.
 
 **Checked at run time:** that the wiring leads back to the feeds with no loops, that indexes are in
-range and that no sum overflows. If one of those failed, the program would stop without a verdict.
+range and that no sum overflows. If one of those failed, the program would crash without a verdict.
