@@ -1,11 +1,7 @@
 # Notes
 
 ## Open questions about the spec
-- **Should a draw in watts be rounded to a milliamp before it's added up?** The spec says that all
-  arithmetic is in whole milliamps, but 640 W at 120 V is 5333⅓ mA. Rounding each device down would
-  break rule 5. Rounding each up would break rule 6, since three of those draw exactly 16 A, and
-  would fail a 16 A limit at 16.002 A. So we add up exactly, and round a breaker's load up once, as
-  we do for the halves of an odd draw.
+None.
 
 ## Rules that must always hold
 1. A layout never passes if a breaker or a transfer switch goes over its continuous limit, in normal
@@ -33,6 +29,8 @@
 - A device with two cords can be accepted too, if one failure takes out both.
 - A breaker that's overloaded in normal running is listed again only under failures that add to its
   load.
+- Draws in watts are added exactly, though the spec says that all arithmetic is in whole milliamps.
+  Each load is rounded up once, as the owner has confirmed.
 - Loads round up and limits round down before they're compared, so 500.5 mA is over a limit of
   500.8 mA.
 - The report takes normal running first, then feeds, breakers and switches, then power supplies, in
