@@ -1,5 +1,5 @@
 // These tests run the real main on a simulated machine.
-import server/scenarios { CommandResult, run_command, start_command }
+import server/scenarios { CommandResult, run_command, start_command, write_file }
 
 const example: Str = embed "../examples/room.txt"
 
@@ -435,5 +435,22 @@ test "a late, second or zero voltage, or a rating in watts, gets no verdict" wit
       expect run_command("-", input: input)
         == CommandResult { exit_code: 2, stderr: "rack-audit: {message}\n" }
     }
+  })
+}
+
+test "a draw in volt-amps is refused with advice to keep its figure" with scenarios {
+  with_tool(() => {
+    write_file("room.txt", example + "voltage 208V\ndevice app 700VA on rack1-a rack1-b\n")
+    expect run_command("room.txt") == CommandResult {
+      exit_code: 2,
+      stderr: "rack-audit: line 14: in place of `700VA`, write the volt-amps figure with W or kW "
+        + "as the unit, and not the datasheet's watts\n",
+    }
+  })
+}
+
+test "the help says to write the volt-amps" with scenarios {
+  with_tool(() => {
+    expect run_command("--help").stdout.contains("write the volt-amps, with W or kW as the unit")
   })
 }
