@@ -169,6 +169,30 @@ test "a wrong power is refused" {
       + "in whole watts from 0 to 9223372036854775807"
 }
 
+test "any draw in volt-amps is refused, with advice that works" (sample: Sample, volt_amps: u32) {
+  described = samples.describe(sample)
+  file = "{described.file()}\nbreaker strip 1A from A\n"
+  in_thousands = samples.in_amps(volt_amps)
+  for figure in ["{volt_amps}", "{volt_amps}.5", "{in_thousands}k", "{in_thousands}K"] {
+    for unit in ["VA", "Va", "vA", "va"] {
+      expect complaint("{file}device new {figure}{unit} on strip")
+        == "line {described.lines.size + 2}: in place of `{figure}{unit}`, "
+          + "write the volt-amps figure with W or kW as the unit, and not the datasheet's watts"
+    }
+  }
+
+  voltage = if described.room.voltage is none { "voltage 208V\n" } else { "" }
+  for draw in ["{volt_amps}W", "{in_thousands}kW"] {
+    mended = parse("{file}{voltage}device new {draw} on strip")
+    expect mended.devices.last()?.draw == :watts(volt_amps)
+  }
+}
+
+test "a rating in volt-amps is told to be a current, since it can't be in watts" {
+  line = each("breaker b 5kVA from B", "transfer t 5kVA from A B")
+  expect complaint(start + line).starts_with("line 4: `5kVA` isn't a current such as 16A")
+}
+
 test "draws that are too large to add up are refused" {
   file = start + "device s 4611686018427387903mA on a\n"
   expect complaint(file) == "accepted"
