@@ -42,6 +42,8 @@ None.
 - A voltage is written in digits alone, so `+208V` and `208.0V` are mistakes. The number before `W`
   is read like one before `mA`, and the number before `kW` like one before `A`. So `350.0W` is a
   mistake, and `1.0400kW` isn't.
+- Any draw that ends in `VA`, capitals or not, gets the advice on volt-amps, even with no `voltage`
+  line. A rating doesn't, since it can't be in watts either.
 - The file is UTF-8, even in its comments, and may begin with a byte-order mark.
 - Lines end with LF or CR LF. Any other line break inside a line, such as a lone CR or U+2028, is a
   mistake, even in a comment.

@@ -70,9 +70,10 @@ device web 520W on rack1-a rack1-b
 ```
 
 Its current is its watts divided by the voltage, which here is 2.5 A. There's no power factor, so
-**where a datasheet gives both watts and volt-amps, write the volt-amps,** with `W` as the unit. No
-voltage is ever assumed. A file may mix watts and amps, and the voltage has no effect on the amps.
-Ratings and the report are always in amps.
+**where a datasheet gives both watts and volt-amps, write the volt-amps,** with `W` or `kW` as the
+unit. A draw in `VA` or `kVA` is a mistake, whose message says the same. No voltage is ever assumed.
+A file may mix watts and amps, and the voltage has no effect on the amps. Ratings and the report are
+always in amps.
 
 Two live cords carry half of a draw each, and one alone carries all of it. A breaker's load is added
 up exactly and then rounded up to a milliamp, and its limit is rounded down. A load may equal the

@@ -25,6 +25,7 @@ pub type Problem =
   | bad_voltage(Text)
   | bad_current(Text)
   | bad_power(Text)
+  | in_volt_amps(Text)
   | no_voltage
   | unprintable_name
   | name_taken(Text)
@@ -299,8 +300,9 @@ fn Draft.check_name(self, name: Str) {
   if @names.has(name) { fail Problem.name_taken(name) }
 }
 
-// A "w" isn't a unit, but it shows which of the two messages will help.
+// Neither "VA" nor "w" is a unit here, but each shows which message will help.
 fn Draft.draw(self, text: Str) -> Draw {
+  if text.bytes is [.., 'V' | 'v', 'A' | 'a'] { fail Problem.in_volt_amps(text) }
   if not (text.ends_with("W") or text.ends_with("w")) { return :milliamps(milliamps(text)) }
   watts = current.parse_watts(text) else fail Problem.bad_power(text)
   if @voltage is none { fail Problem.no_voltage }
@@ -349,6 +351,10 @@ fn Problem.message(self) -> Text {
     }
     :bad_power(word) => {
       "`{word}` isn't a power such as 520W or 1.04kW, in whole watts from 0 to {Int.max_value()}"
+    }
+    :in_volt_amps(word) => {
+      "in place of `{word}`, write the volt-amps figure with W or kW as the unit, "
+        + "and not the datasheet's watts"
     }
     :no_voltage => "a draw in watts needs a `voltage` line above it"
     :unprintable_name => "a name can't contain a control character"

@@ -23,6 +23,9 @@ import ./rules
 //     transfer ats 15A from pdu-a pdu-b
 //     device kvm 1A on ats
 //     accept kvm up to ats
+//
+// Where a datasheet gives both watts and volt-amps, write the volt-amps, with W or kW as the unit.
+// There's no power factor, so the watts could hide an overload.
 data Options { file: cli.FileOrDash }
 
 Options is cli.Cli { file as "FILE" }
