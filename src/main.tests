@@ -454,3 +454,14 @@ test "the help says to write the volt-amps" with scenarios {
     expect run_command("--help").stdout.contains("write the volt-amps, with W or kW as the unit")
   })
 }
+
+test "a zero-width space can't make a second breaker with the same name" with scenarios {
+  pasted = "breaker rack1-a\u{200b} 20A from panel-a\ndevice gpu 4A on rack1-a\u{200b} rack1-b\n"
+  with_tool(() => {
+    write_file("room.txt", example + pasted)
+    expect run_command("room.txt") == CommandResult {
+      exit_code: 2,
+      stderr: "rack-audit: line 13: the name `rack1-a<U+200B>` has an invisible character\n",
+    }
+  })
+}
