@@ -52,6 +52,12 @@ pub fn parse(file: [u8]) -> Room {
     }
   }
 
+  // No name has an invisible character, by which it could pass for another.
+  claim if succeeds {
+    (every node in result.nodes { not syntax.has_invisible_char(node.name) })
+      and every device in result.devices { not syntax.has_invisible_char(device.name) }
+  }
+
   // No comment hides a line.
   claim if succeeds {
     every line in syntax.lines(file) { syntax.is_one_line(line) }

@@ -95,6 +95,70 @@ test "a wrong line is refused, with its number" {
   expect complaint(concat([start, [0xff]])) == "line 4: this isn't UTF-8 text"
 }
 
+// Each range has its first and last code point.
+const invisible_ranges: List<(u32, u32)> = [
+  (0xa0, 0xa0),
+  (0xad, 0xad),
+  (0x2000, 0x200f),
+  (0x202f, 0x202f),
+  (0x205f, 0x206f),
+  (0x3000, 0x3000),
+  (0xfeff, 0xfeff),
+]
+
+fn char_of(code: u32) -> Char { Char.of(code) else panic("not a character") }
+
+// Returns a line for each place where a name is declared or used.
+fn lines_that_name(name: Str) -> List<Text> {
+  [
+    "breaker {name} 1A from a",
+    "breaker b 1A from {name}",
+    "transfer {name} 1A from a B",
+    "transfer t 1A from {name} B",
+    "transfer t 1A from B {name}",
+    "device {name} 1A on a",
+    "device t 1A on {name}",
+    "device t 1A on {name} a",
+    "device t 1A on a {name}",
+    "accept {name} up to a",
+    "accept s up to {name}",
+  ]
+}
+
+test "an invisible character is a mistake anywhere in any name, but not in a comment" {
+  file = start + "device s 1A on a\n"
+  (first, last) = each(invisible_ranges)
+  for code in first..=last {
+    char = char_of(code)
+    for (before, after) in [("", "a"), ("a", ""), ("ü", "1"), ("", "")] {
+      name = "{before}{char}{after}"
+      message =
+        "the name `{before}<U+{code.hex(4).upper_ascii()}>{after}` has an invisible character"
+      for line in lines_that_name(name) { expect complaint(file + line) == "line 5: {message}" }
+      expect complaint("feeds {name} B") == "line 1: {message}"
+      expect complaint("feeds A {name}") == "line 1: {message}"
+    }
+
+    expect parse("#{char}\n{file.replace("\n", " # a{char}\n")}") == parse(file)
+  }
+}
+
+test "the characters next to the invisible ones are allowed, unless they're controls" {
+  (first, last) = each(invisible_ranges)
+  code = each(first - 1, last + 1)
+  expect complaint("{start}breaker a{char_of(code)} 1A from a")
+    == if code is 0x9f | 0x202e {
+      "line 4: a name can't contain a control character"
+    } else {
+      "accepted"
+    }
+}
+
+test "names that only look alike are different names" {
+  names = ["\u{430}", "\u{e4}", "a\u{308}"]
+  expect parse(start + names.map(name => "breaker {name} 1A from a").join("\n")).nodes.size == 6
+}
+
 test "a device can't be listed twice, or supply anything" {
   file = start + "device s 1A on a\n"
   expect complaint(file + "device s 1A on a") == "line 5: the name `s` is already taken"

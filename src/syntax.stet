@@ -21,6 +21,12 @@ pub spec fn words(line: [u8]) -> Words {
   all[..all.find_where(word => word.starts_with("#")) else all.size]
 }
 
+pub spec fn has_invisible_char(name: [u8]) -> Bool {
+  any char in utf8_chars(name) {
+    char is 0xa0 | 0xad | 0x2000..=0x200f | 0x202f | 0x205f..=0x206f | 0x3000 | 0xfeff
+  }
+}
+
 pub spec fn begins(statement: Words, keyword: [u8]) -> Bool {
   statement.size > 0 and statement[0] == keyword
 }
