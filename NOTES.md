@@ -44,6 +44,9 @@ None.
   mistake, and `1.0400kW` isn't.
 - Any draw that ends in `VA`, capitals or not, gets the advice on volt-amps, even with no `voltage`
   line. A rating doesn't, since it can't be in watts either.
+- A name with an invisible character gets that message where it's used, as well as where it's
+  declared, and even if it has a control character too. The message shows the character, as in
+  `rack1-a<U+200B>`.
 - The file is UTF-8, even in its comments, and may begin with a byte-order mark.
 - Lines end with LF or CR LF. Any other line break inside a line, such as a lone CR or U+2028, is a
   mistake, even in a comment.

@@ -62,6 +62,10 @@ Write a current as `16A`, `1.25A` or `1250mA`, in whole milliamps. A name is one
 case-sensitive, and is declared above the lines that use it. A word that begins with `#` starts a
 comment.
 
+A name can't have a control character, or one of these invisible ones, which pasting can leave:
+U+00A0, U+00AD, U+2000 to U+200F, U+202F, U+205F to U+206F, U+3000 and U+FEFF. A comment may hold
+the invisible ones.
+
 A draw may also be in whole watts, as `520W`, or in kilowatts with up to three decimals, as `1.04kW`:
 
 ```
@@ -83,8 +87,9 @@ Two mistakes can't be detected:
 
 - A file has no closing line, so one that's cut short can still be a valid room. Check the counts on
   the report's first line.
-- Names are compared byte for byte, so names that only look alike are different names. A load that's
-  divided between two such breakers can pass.
+- Names are compared byte for byte, so names that only look alike, as with a Latin and a Cyrillic
+  `a`, are different names. So are two that differ by an invisible character that isn't listed above.
+  A load that's divided between two such breakers can pass.
 
 ## Single-corded equipment
 
@@ -143,6 +148,7 @@ src/wording.stet for the report.
 - Every other line is blank or a comment, and no comment hides a line behind an odd line break.
 - No two feeds, breakers or devices share a name, so the wiring can be read in only one way, and a
   line that's pasted twice can't count twice.
+- No name has one of the invisible characters that are listed above.
 
 **Proved of the loads,** before they're rounded. The report rounds each one up by itself, so its
 figures may not add up to the milliamp: two feeds that show 6.476 A each can be sharing 12.951 A.

@@ -28,6 +28,7 @@ pub type Problem =
   | in_volt_amps(Text)
   | no_voltage
   | unprintable_name
+  | invisible_char(name: Text)
   | name_taken(Text)
   | unknown_source(Text)
   | plugged_into_feed(Text)
@@ -135,6 +136,7 @@ type Draft {
   claim every id, node in @nodes { @names.get(node.name) == :node(id) }
   claim every id, device in @devices { @names.get(device.name) == :device(id) }
   claim @devices.all_distinct(device => device.name)
+  claim every name, _ in @names { not syntax.has_invisible_char(name) }
   claim every name, named in @names {
     match named {
       :node(id) => syntax.names(@nodes, name, id)
@@ -286,7 +288,7 @@ fn Draft.add_device(edit self, name: Str, draw: Str, cords: Cords) {
 
 // No later line can rewire a device, so this is the place to check that it really can go dark.
 fn Draft.add_sign_off(edit self, name: Str, top_name: Str) {
-  some(:device(id)) = @names.get(name) else fail Problem.unknown_device(name)
+  some(:device(id)) = @look_up(name) else fail Problem.unknown_device(name)
   top = @source(top_name)
   if @devices[id].accepted_up_to is not none { fail Problem.accepted_twice(name) }
 
@@ -302,8 +304,34 @@ fn Draft.add_sign_off(edit self, name: Str, top_name: Str) {
 }
 
 fn Draft.check_name(self, name: Str) {
+  check_visible(name)
   if name.chars.any(char => char.is_unsafe_to_print()) { fail Problem.unprintable_name }
   if @names.has(name) { fail Problem.name_taken(name) }
+}
+
+// A name that's found was checked when it was declared.
+fn Draft.look_up(self, name: Str) -> Named? {
+  if @names.get(name) is some(named) { return named }
+  check_visible(name)
+  none
+}
+
+fn check_visible(name: Str) {
+  claim fails == syntax.has_invisible_char(name)
+
+  for char in name.chars {
+    if is_invisible(char) { fail Problem.invisible_char(name) }
+  }
+}
+
+// Pasting can leave one of these in a name, which then reads just like another.
+table is_invisible(char: Char) -> Bool {
+  '\u{a0}' or '\u{202f}' or '\u{3000}' => true  // no-break and wide spaces
+  '\u{ad}'                             => true  // the soft hyphen
+  '\u{2000}'..='\u{200f}'              => true  // more spaces, joiners and direction marks
+  '\u{205f}'..='\u{206f}'              => true
+  '\u{feff}'                           => true  // the byte-order mark
+  else                                 => false
 }
 
 // Neither "VA" nor "w" is a unit here, but each shows which message will help.
@@ -316,7 +344,7 @@ fn Draft.draw(self, text: Str) -> Draw {
 }
 
 fn Draft.source(self, name: Str) -> NodeId {
-  some(:node(node)) = @names.get(name) else fail Problem.unknown_source(name)
+  some(:node(node)) = @look_up(name) else fail Problem.unknown_source(name)
   node
 }
 
@@ -364,6 +392,7 @@ fn Problem.message(self) -> Text {
     }
     :no_voltage => "a draw in watts needs a `voltage` line above it"
     :unprintable_name => "a name can't contain a control character"
+    :invisible_char(name) => "the name `{made_visible(name)}` has an invisible character"
     :name_taken(name) => "the name `{name}` is already taken"
     :unknown_source(name) =>
       "no feed, breaker or transfer switch named `{name}` comes before this line"
@@ -374,4 +403,18 @@ fn Problem.message(self) -> Text {
     :stale_sign_off(device, top) =>
       "`{device}` doesn't go dark when `{top}` fails, so there's no such risk to accept"
   }
+}
+
+// Writes each invisible character like <U+200B>, so that it can be found and deleted.
+fn made_visible(name: Str) -> Text {
+  var shown = ""
+  for char in name.chars {
+    if is_invisible(char) {
+      shown.add("<U+{Int(char).hex(4).upper_ascii()}>")
+    } else {
+      shown.push_char(char)
+    }
+  }
+
+  shown
 }
