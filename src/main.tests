@@ -465,3 +465,107 @@ test "a zero-width space can't make a second breaker with the same name" with sc
     }
   })
 }
+
+const gpu = "device gpu 4A on rack1-a rack1-b\n"
+
+test "new equipment in its own file is audited, even after a comment with no line feed"
+    with scenarios {
+  stdout = """
+    4 breakers and 4 devices. A breaker's limit is 80% of its rating.
+
+    Name       Rating     Limit   Normal     Worst  Headroom  Worst case
+    A               -         -  8.476 A  16.951 A         -  Feed B fails
+    B               -         -  8.476 A  16.951 A         -  Feed A fails
+    panel-a  60.000 A  48.000 A  8.476 A  16.951 A  31.049 A  Feed B fails
+    panel-b  60.000 A  48.000 A  8.476 A  16.951 A  31.049 A  Feed A fails
+    rack1-a  20.000 A  16.000 A  8.476 A  16.951 A  -0.951 A  Feed B fails
+    rack1-b  30.000 A  24.000 A  8.476 A  16.951 A   7.049 A  Feed A fails
+
+    Feed B fails:
+      OVERLOAD  rack1-a carries 16.951 A, 0.951 A over its limit
+
+    Breaker panel-b fails:
+      OVERLOAD  rack1-a carries 16.951 A, 0.951 A over its limit
+
+    Breaker rack1-b fails:
+      OVERLOAD  rack1-a carries 16.951 A, 0.951 A over its limit
+
+    FAIL: 1 overloaded breaker and 0 dark devices, in normal running and 14 single failures.
+
+    """
+  with_tool(() => {
+    write_file("room.txt", "{example.trim_end()} # core")
+    write_file("rack=7.txt", gpu)
+    expect run_command("room.txt rack=7.txt") == CommandResult { exit_code: 1, stdout }
+  })
+}
+
+test "a mistyped file is named, and there's no verdict" with scenarios {
+  with_tool(() => {
+    write_file("gpu.txt", gpu)
+    expect run_command("room.txt gpu-typo.txt") == CommandResult {
+      exit_code: 2,
+      stderr: "rack-audit: \"gpu-typo.txt\": no such file or folder\n",
+    }
+  })
+}
+
+test "one of several files may be standard input, be empty or have a byte-order mark"
+    with scenarios {
+  stdout = """
+    4 breakers and 4 devices. A breaker's limit is 80% of its rating.
+
+    Name       Rating     Limit   Normal     Worst  Headroom  Worst case
+    A               -         -  6.476 A  12.951 A         -  Feed B fails
+    B               -         -  6.726 A  13.201 A         -  Feed A fails
+    panel-a  60.000 A  48.000 A  6.476 A  12.951 A  35.049 A  Feed B fails
+    panel-b  60.000 A  48.000 A  6.726 A  13.201 A  34.799 A  Feed A fails
+    rack1-a  20.000 A  16.000 A  6.476 A  12.951 A   3.049 A  Feed B fails
+    rack1-b  30.000 A  24.000 A  6.726 A  13.201 A  10.799 A  Feed A fails
+
+    Accepted risks:
+      ACCEPTED  mgmt goes dark in 4 failures, up to B
+
+    PASS: no overloaded breakers and no dark devices, apart from 1 accepted risk, in normal running and 13 single failures.
+
+    """
+  with_tool(() => {
+    write_file("room.txt", example + "voltage 208V\n")
+    write_file("empty.txt", "")
+    write_file("signed.txt", "\u{feff}accept mgmt up to B # rack\u{a0}1\u{200b}\r\n")
+    expect run_command("room.txt - empty.txt signed.txt", input: "device mgmt 52W on rack1-b")
+      == CommandResult { stdout }
+  })
+}
+
+test "with several files, a mistake has its file's name and its line there" with scenarios {
+  with_web = gpu + "device web 1A on rack1-a rack1-b\n"
+  cases: List<(Text, Text)> = [
+    ("room.txt new.txt", "new.txt: line 2: the name `web` is already taken"),
+    ("room.txt -", "standard input: line 2: the name `web` is already taken"),
+    ("room.txt gpu.txt gpu.txt", "gpu.txt: line 1: the name `gpu` is already taken"),
+    ("room.txt room.txt", "room.txt: line 2: there's already a `continuous` line"),
+    (
+      "gpu.txt room.txt",
+      "gpu.txt: line 1: no feed, breaker or transfer switch named `rack1-a` comes before this line",
+    ),
+    ("empty.txt empty.txt", "the file needs a line `continuous PERCENT`"),
+  ]
+  with_tool(() => {
+    write_file("gpu.txt", gpu)
+    write_file("new.txt", with_web)
+    write_file("empty.txt", "")
+    for (files, message) in cases {
+      expect run_command(files, input: with_web)
+        == CommandResult { exit_code: 2, stderr: "rack-audit: {message}\n" }
+    }
+  })
+}
+
+test "standard input can't be named twice" with scenarios {
+  files = each("room.txt - -", "- room.txt -", "room.txt - -- -")
+  with_tool(() => {
+    expect run_command(files, input: gpu)
+      == CommandResult { exit_code: 2, stderr: "rack-audit: only one FILE can be - (see --help)\n" }
+  })
+}
