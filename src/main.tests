@@ -1,5 +1,6 @@
 // These tests run the real main on a simulated machine.
 import server/scenarios { CommandResult, run_command, start_command, write_file }
+import ./samples { Sample }
 
 const example: Str = embed "../examples/room.txt"
 
@@ -567,5 +568,90 @@ test "standard input can't be named twice" with scenarios {
   with_tool(() => {
     expect run_command(files, input: gpu)
       == CommandResult { exit_code: 2, stderr: "rack-audit: only one FILE can be - (see --help)\n" }
+  })
+}
+
+type LineCount = Int where 0 <= it <= 4
+
+// How to write one of the files that a room is divided among.
+data Part { line_count: LineCount, has_mark: Bool, has_last_line_feed: Bool, is_piped: Bool }
+type Parts = List<Part> where 1 <= it.size <= 6
+
+// `places` says where each of the lines went, as a message would.
+data Divided { arguments: List<Text> = [], input: Text = "", places: List<Text> = [] }
+
+// Writes the lines to files. The last part takes all that are left, and the first that's piped is
+// standard input.
+fn divide(lines: [Text], parts: Parts) -> Divided {
+  var divided = Divided {}
+  for at, part in parts {
+    rest = lines[divided.places.size..]
+    taken = if at == parts.size - 1 { rest } else { rest.first_items(part.line_count) }
+    mark = if part.has_mark { "\u{feff}" } else { "" }
+    ending = if part.has_last_line_feed { "\n" } else { "" }
+    contents = "{mark}{taken.join("\n")}{ending}"
+
+    // The names count down, so that sorting them would be noticed.
+    var name = "part{parts.size - at}.txt"
+    if part.is_piped and not divided.arguments.has("-") {
+      name = "standard input"
+      divided.input = contents
+      divided.arguments.push("-")
+    } else {
+      write_file(name, contents)
+      divided.arguments.push(name)
+    }
+
+    prefix = if parts.size > 1 { "{name}: " } else { "" }
+    for line in 1..=taken.size { divided.places.push("{prefix}line {line}") }
+  }
+
+  divided
+}
+
+fn Divided.run(self) -> CommandResult { run_command(@arguments.join(" "), input: @input) }
+
+test "a room gets its report however its lines are divided" (sample: Sample, parts: Parts)
+    with scenarios {
+  described = samples.describe(sample)
+  audited = audit.run(described.room)
+  expected = CommandResult {
+    exit_code: if audited.passes() { 0 } else { 1 },
+    stdout: report.render(described.room, audited),
+  }
+
+  with_tool(() => { expect divide(described.lines, parts).run() == expected })
+}
+
+test "a wrong line is found in whichever file it is" (sample: Sample, parts: Parts, position: u8)
+    with scenarios {
+  var lines = samples.describe(sample).lines
+  at = Int(position) % (lines.size + 1)
+  lines.insert(at, "feeds C")
+  with_tool(() => {
+    divided = divide(lines, parts)
+    expect divided.run() == CommandResult {
+      exit_code: 2,
+      stderr: "rack-audit: {divided.places[at]}: expected `feeds NAME NAME`\n",
+    }
+  })
+}
+
+test "an unreadable file is named wherever it is, even after a mistake" (
+  sample: Sample,
+  parts: Parts,
+  position: u8,
+  has_mistake: Bool,
+  is_folder: Bool,
+) with scenarios {
+  var lines = samples.describe(sample).lines
+  if has_mistake { lines.insert(0, "feeds C") }
+  with_tool(() => {
+    var divided = divide(lines, parts)
+    divided.arguments.insert(Int(position) % (parts.size + 1), "new")
+    if is_folder { write_file("new/gpu.txt", gpu) }
+    reason = if is_folder { "it's a folder" } else { "no such file or folder" }
+    expect divided.run()
+      == CommandResult { exit_code: 2, stderr: "rack-audit: \"new\": {reason}\n" }
   })
 }
