@@ -15,12 +15,17 @@ None.
 5. Rounding never hides an overload.
 6. Every overload and blackout in the report is real, to the milliamp. A layout passes if it has no
    overloads, and all its blackouts are accepted.
-7. A file with a mistake in it gets no verdict. No line is skipped or guessed at. An `accept` line is
+7. A room with a mistake in it gets no verdict. No line is skipped or guessed at. An `accept` line is
    a mistake if the failure that it names doesn't leave its device dark.
-8. A draw in watts is only ever read at the voltage that the file gives, on one line above that draw.
+8. A draw in watts is only ever read at the voltage that the room gives, on one line above that draw.
    No voltage is assumed, even for `0W`.
-9. The voltage has no effect on a draw in amps. A correct file with no draws in watts gets the same
+9. The voltage has no effect on a draw in amps. A correct room with no draws in watts gets the same
    report with or without a `voltage` line.
+10. A verdict covers every line of every file that's named, once and in order. Otherwise there's no
+    verdict.
+11. A correct room gets the same report and exit code however its lines are divided among files.
+12. A room gets no verdict if a name has one of the invisible characters that README.md lists. All
+    other names are compared byte for byte.
 
 ## Other rules
 - An overloaded breaker or switch doesn't trip, so it causes no second failure.
@@ -47,9 +52,11 @@ None.
 - A name with an invisible character gets that message where it's used, as well as where it's
   declared, and even if it has a control character too. The message shows the character, as in
   `rack1-a<U+200B>`.
-- The file is UTF-8, even in its comments, and may begin with a byte-order mark.
+- Each file is UTF-8, even in its comments.
 - Lines end with LF or CR LF. Any other line break inside a line, such as a lone CR or U+2028, is a
   mistake, even in a comment.
-- Only a file's first mistake is reported.
+- Only the first unreadable file is reported, or if there's none, the room's first mistake.
+- The message for a missing `continuous` or `feeds` line names no file, since any could have had it.
+- A file that's named twice is read twice, so any statement in it is a mistake the second time.
 - A rating, or the total of all draws, can be at most 2^62 - 1 mA. Draws in watts count toward
   that total by their exact current.

@@ -1,6 +1,7 @@
 import ./current { Draw }
 import ./layout
 import ./room { Breaker, Cord, Cords, Device, Node }
+import ./samples { one_file }
 
 const two_strips = "continuous 80%\nfeeds A B\nbreaker a 20A from A\nbreaker b 20A from B\n"
 const feed_a = 0
@@ -8,7 +9,7 @@ const feed_b = 1
 const strip_a = 2
 const strip_b = 3
 
-fn audit_of(devices: Str) -> Audit { run(layout.parse(two_strips + devices)) }
+fn audit_of(devices: Str) -> Audit { run(layout.parse(one_file(two_strips + devices))) }
 
 fn overload(scenario: Scenario, node: NodeId, load: Int) -> Finding {
   Finding { scenario, overloads: [Reading { node, load }], dark: [] }

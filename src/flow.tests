@@ -1,4 +1,5 @@
 import ./layout
+import ./samples { one_file }
 
 // The nodes are A, B, panel, a1, a2 and b1, in that order.
 const wiring = """
@@ -14,7 +15,7 @@ const panel = 2
 const a1 = 3
 const a2 = 4
 
-fn network_with(devices: Str) -> Network { Network(layout.parse("{wiring}\n{devices}")) }
+fn network_with(devices: Str) -> Network { Network(layout.parse(one_file("{wiring}\n{devices}"))) }
 
 fn Network.milliamps(self, scenario: Scenario) -> List<Int> {
   var loads = copy @normal_loads

@@ -1,4 +1,4 @@
-// Reads the file that describes a room. README.md gives the format.
+// Reads the files that describe a room. README.md gives the format.
 import ./current { Draw, Milliamps, Percent, Scaled, Volts }
 import ./lifelines { Lifelines }
 import ./room { Breaker, Cords, Device, DeviceId, Node, NodeId, Room }
@@ -37,12 +37,16 @@ pub type Problem =
   | accepted_twice(Text)
   | stale_sign_off(device: Text, top: Text)
 
-// `line` is none if the problem is with the file as a whole.
-pub data Mistake { line: Int?, problem: Problem }
+// `file` is a position among the files, and `line` counts from 1 within that file.
+pub data Place { file: Size, line: Int }
 
-// Fails at the first mistake, since a verdict on part of a room would be misleading.
-pub fn parse(file: [u8]) -> Room {
-  claim if succeeds { syntax.describes(file, result) }
+// `place` is none if the problem is with the room as a whole.
+pub data Mistake { place: Place?, problem: Problem }
+
+// Reads the files in order, as the lines of one room. Fails at the first mistake, since a verdict
+// on part of a room would be misleading.
+pub fn parse(files: [List<u8>]) -> Room {
+  claim if succeeds { syntax.describes(files, result) }
 
   // A name means one thing, so a line that's pasted twice can't count twice.
   claim if succeeds { result.nodes.all_distinct(node => node.name) }
@@ -61,26 +65,37 @@ pub fn parse(file: [u8]) -> Room {
 
   // No comment hides a line.
   claim if succeeds {
-    every line in syntax.lines(file) { syntax.is_one_line(line) }
+    every file in files {
+      every line in syntax.lines(file) { syntax.is_one_line(line) }
+    }
   }
 
-  spec lines = syntax.lines(file)
-  spec statements = lines.map(line => syntax.words(line))
-  var draft = Draft {}, line_number = 0
-  for line in without_byte_order_mark(file).split('\n') {
-    invariant 0 <= line_number <= lines.size and _rest.remaining() == lines[line_number..]
-
+  var draft = Draft {}
+  for at, file in files {
     // The draft is the room that the lines so far describe.
-    invariant draft.matches(statements[..line_number])
-    invariant every done in lines[..line_number] { syntax.is_one_line(done) }
+    invariant draft.matches(syntax.statements_in(files[..at]))
 
-    spec before = draft
-    line_number += 1
-    draft.add_line(line) catch problem { fail Mistake { line: line_number, problem } }
-    proof still_matches(before, draft, statements[..line_number - 1], syntax.words(line))
+    spec earlier = syntax.statements_in(files[..at])
+    spec lines = syntax.lines(file)
+    spec statements = lines.map(line => syntax.words(line))
+    var line_number = 0
+    for line in without_byte_order_mark(file).split('\n') {
+      invariant 0 <= line_number <= lines.size and _rest.remaining() == lines[line_number..]
+      invariant draft.matches(earlier + statements[..line_number])
+      invariant every done in lines[..line_number] { syntax.is_one_line(done) }
+
+      spec before = draft
+      spec above = earlier + statements[..line_number]
+      line_number += 1
+      draft.add_line(line) catch problem {
+        fail Mistake { place: Place { file: at, line: line_number }, problem }
+      }
+
+      proof still_matches(before, draft, above, syntax.words(line))
+    }
   }
 
-  draft.finish() catch problem { fail Mistake { line: none, problem } }
+  draft.finish() catch problem { fail Mistake { place: none, problem } }
 }
 
 fn without_byte_order_mark(file: [u8]) -> [u8] { file.strip_prefix("\u{feff}") else file }
@@ -363,8 +378,11 @@ fn Draft.finish(take self) -> Room {
 
 fn milliamps(text: Str) -> Milliamps { current.parse(text) else fail Problem.bad_current(text) }
 
-pub fn Mistake.message(self) -> Text {
-  if @line is some(line) { "line {line}: {@problem.message()}" } else { @problem.message() }
+// Takes a name for each file that was parsed.
+pub fn Mistake.message(self, file_names: [Text]) -> Text {
+  place = @place else return @problem.message()
+  on_line = "line {place.line}: {@problem.message()}"
+  if file_names.size == 1 { on_line } else { "{file_names[place.file]}: {on_line}" }
 }
 
 fn Problem.message(self) -> Text {

@@ -1,4 +1,4 @@
-// rack-audit FILE
+// rack-audit FILE...
 import cli
 import io
 import system
@@ -7,11 +7,15 @@ import ./layout
 import ./report
 import ./rules
 
-// Checks that the racks in FILE stay powered, with every breaker inside its continuous limit, after
+// Checks that a room's racks stay powered, with every breaker inside its continuous limit, after
 // any single failure, apart from the blackouts that it accepts. Exits with 0 if they do, 1 if they
-// don't, and 2 if FILE has a mistake.
+// don't, and 2 if a FILE is unreadable or has a mistake.
 //
-// FILE may be - for standard input. It has lines like these:
+// The files are read in order, as the lines of one room. To try new equipment, name its file too:
+//
+//     rack-audit room.txt gpu.txt
+//
+// One FILE may be - for standard input. A room has lines like these:
 //
 //     continuous 80%
 //     voltage 208V
@@ -26,9 +30,12 @@ import ./rules
 //
 // Where a datasheet gives both watts and volt-amps, write the volt-amps, with W or kW as the unit.
 // There's no power factor, so the watts could hide an overload.
-data Options { file: cli.FileOrDash }
+data Options { files: Files }
+  where files.count(file => file.path() is none) <= 1, "only one FILE can be -"
 
-Options is cli.Cli { file as "FILE" }
+type Files = List<cli.FileOrDash> where it.size > 0
+
+Options is cli.Cli { files as "FILE" }
 
 table Exit    | code: u8 {
   passed      | 0
@@ -42,10 +49,44 @@ fn complain(exit: Exit, message: Str) -> u8 {
   io.report(exit.code, "rack-audit: {system.unquoted_line(message)}")
 }
 
+fn name_of(file: cli.FileOrDash) -> Text {
+  if file.path() is none { "standard input" } else { file.text() }
+}
+
+fn read_whole(file: cli.FileOrDash) -> List<u8> {
+  // It returns all that's in the file that it's given, and fails just if that can't be read.
+  claim before io.reader_or_stdin(path) { path == file.path() }
+  claim before io.Reader.read_all(reader, _) {
+    any io.reader_or_stdin returned opened { reader == opened }
+  }
+
+  claim if succeeds {
+    any io.Reader.read_all(_, _) returned contents { result == contents }
+  }
+
+  claim fails == (io.reader_or_stdin failed _ or io.Reader.read_all failed _)
+
+  io.reader_or_stdin(file.path()).read_all()
+}
+
+fn read_each(files: [cli.FileOrDash]) -> List<List<u8>> {
+  // Each file is read once, in order, and none is left out.
+  claim before read_whole(file) { identical(files.get(read_whole.calls.size), file) }
+  claim if succeeds {
+    read_whole.calls.size == files.size
+      and result.size == files.size
+      and every at, call in read_whole.calls { call.result == result[at] }
+  }
+
+  claim fails == (read_whole failed _)
+
+  files.map(file => read_whole(file))
+}
+
 fn main() -> u8 {
-  // Unless its output is lost, it prints the report on the room in the file and nothing else, and
-  // exits with the verdict. A file with a mistake gets neither.
-  claim every io.Reader.read_all(_, _) returned contents {
+  // Unless its output is lost, it prints the report on the room in the files and nothing else, and
+  // exits with the verdict. A room with a mistake gets neither.
+  claim every read_each(_) returned contents {
     if layout.parse(contents) returns described {
       if io.write_stdout failed _ {
         result == 3
@@ -58,29 +99,24 @@ fn main() -> u8 {
     }
   }
 
-  // So does one that can't be read.
-  claim if io.Reader.read_all failed _ or io.reader_or_stdin failed _ {
-    result == 2 and io.printed() == []
-  }
+  // Nor does one with a file that can't be read.
+  claim if read_each failed _ { result == 2 and io.printed() == [] }
 
   // There's no other way for it to end, unless the command line is wrong or asks for help.
-  claim cli.read<Options> failed _ or io.Reader.read_all called or io.reader_or_stdin failed _
+  claim cli.read<Options> failed _ or read_each called
 
-  // What's read is the file on the command line.
-  claim before io.reader_or_stdin(path) {
-    any cli.read<Options> returned given { path == given.file.path() }
+  // What's read is the files on the command line.
+  claim before read_each(files) {
+    any cli.read<Options> returned given { identical(files, given.files) }
   }
 
-  claim before io.Reader.read_all(reader, _) {
-    any io.reader_or_stdin returned opened { reader == opened }
-  }
+  claim read_each.calls.size <= 1
 
   options = cli.read<Options>("rack-audit") catch e { return cli.report(e) }
-  file = io.reader_or_stdin(options.file.path()).read_all() catch e {
-    return complain(:bad_input, "{e}")
+  files = read_each(options.files) catch e { return complain(:bad_input, "{e}") }
+  room = layout.parse(files) catch mistake {
+    return complain(:bad_input, mistake.message(options.files.map(name_of)))
   }
-
-  room = layout.parse(file) catch mistake { return complain(:bad_input, mistake.message()) }
 
   audited = audit.run(room)
   io.write_stdout(report.render(room, audited)) catch e {

@@ -563,6 +563,12 @@ test "with several files, a mistake has its file's name and its line there" with
   })
 }
 
+test "the help shows how to name several files" with scenarios {
+  with_tool(() => {
+    expect run_command("--help").stdout.contains("rack-audit room.txt gpu.txt\n")
+  })
+}
+
 test "standard input can't be named twice" with scenarios {
   files = each("room.txt - -", "- room.txt -", "room.txt - -- -")
   with_tool(() => {

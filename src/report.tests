@@ -1,10 +1,10 @@
 import ./layout
-import ./samples { Sample, in_amps }
+import ./samples { Sample, in_amps, one_file }
 
 const two_strips = "continuous 80%\nfeeds A B\nbreaker a 20A from A\nbreaker b 30A from B\n"
 
 fn report_of(devices: Str) -> Text {
-  room = layout.parse(two_strips + devices)
+  room = layout.parse(one_file(two_strips + devices))
   render(room, audit.run(room))
 }
 
@@ -60,7 +60,7 @@ test "a layout that fails lists each problem under its cause, and counts it once
 }
 
 test "each overload has its own excess, and each dark device its own line" {
-  room = layout.parse("""
+  room = layout.parse(one_file("""
     continuous 62.5%
     feeds A B
     breaker a 20A from A
@@ -68,7 +68,7 @@ test "each overload has its own excess, and each dark device its own line" {
     device web 19A on a b
     device kvm 250mA on b
     device tape 1A on b b
-    """)
+    """))
   expect render(room, audit.run(room)) == """
     2 breakers and 3 devices. A breaker's limit is 62.5% of its rating.
 

@@ -1,4 +1,4 @@
-// What it means for a file to describe a room. None of this runs: the claims in layout say that the
+// What it means for files to describe a room. None of this runs: the claims in layout say that the
 // room it reads is the one that's described.
 import ./current { Percent, Volts }
 import ./room { Device, Node, Room, feed_count }
@@ -19,6 +19,11 @@ pub spec fn is_one_line(line: [u8]) -> Bool {
 pub spec fn words(line: [u8]) -> Words {
   all = line.word_list()
   all[..all.find_where(word => word.starts_with("#")) else all.size]
+}
+
+// Every line of every file, once and in order. No line runs on into the next file.
+pub spec fn statements_in(files: [List<u8>]) -> List<Words> {
+  files.flat_map(file => lines(file).map(line => words(line)))
 }
 
 pub spec fn has_invisible_char(name: [u8]) -> Bool {
@@ -169,7 +174,6 @@ pub spec fn match_up(
     and has_sign_offs(of_kind(statements, "accept"), nodes, devices)
 }
 
-pub spec fn describes(file: [u8], room: Room) -> Bool {
-  statements = lines(file).map(line => words(line))
-  match_up(statements, room.continuous, room.voltage, room.nodes, room.devices)
+pub spec fn describes(files: [List<u8>], room: Room) -> Bool {
+  match_up(statements_in(files), room.continuous, room.voltage, room.nodes, room.devices)
 }
