@@ -318,9 +318,17 @@ fn Draft.add_sign_off(edit self, name: Str, top_name: Str) {
   @devices[id].accepted_up_to = top
 }
 
+const printable_ascii = ascii_set_where(byte => byte is ' '..='~')
+
 fn Draft.check_name(self, name: Str) {
-  check_visible(name)
-  if name.chars.any(char => char.is_unsafe_to_print()) { fail Problem.unprintable_name }
+  // Most names are printable ASCII, and needn't be decoded.
+  if name.bytes.skip(0, printable_ascii) == name.size {
+    proof plain_bytes_are_plain_chars(name)
+  } else {
+    check_visible(name)
+    if name.chars.any(char => char.is_unsafe_to_print()) { fail Problem.unprintable_name }
+  }
+
   if @names.has(name) { fail Problem.name_taken(name) }
 }
 

@@ -84,6 +84,7 @@ test "a wrong line is refused, with its number" {
     ("device s -1A on a", "`-1A` {not_current}"),
     ("device s 1.0004A on a", "`1.0004A` {not_current}"),
     ("device s\u{1b}[2J 1A on a", "a name can't contain a control character"),
+    ("device s\u{7f} 1A on a", "a name can't contain a control character"),
     ("breaker a 20A from B", "the name `a` is already taken"),
     ("device B 1A on a", "the name `B` is already taken"),
     (
