@@ -21,12 +21,14 @@ rack1-b  30.000 A  24.000 A  6.476 A  12.951 A  11.049 A  Feed A fails
 PASS: no overloaded breakers and no dark devices, in normal running and 12 single failures.
 ```
 
-To try new equipment without editing the file, give `-` for standard input:
+To try new equipment without editing the room's file, put it in a file of its own, and name both.
+Here gpu.txt has the line `device gpu 4A on rack1-a rack1-b`:
 
-    echo 'device gpu 4A on rack1-a rack1-b' | awk 1 examples/room.txt - | tmp/rack-audit -
+    tmp/rack-audit examples/room.txt gpu.txt
 
-Join files with `awk 1`, which ends every line, and not with `cat`. If a file's last line has a
-comment and no line feed, `cat` makes the new device part of that comment, and it isn't audited.
+Any one file may be `-`, for standard input:
+
+    echo 'device gpu 4A on rack1-a rack1-b' | tmp/rack-audit examples/room.txt -
 
 That report ends:
 
@@ -46,7 +48,14 @@ FAIL: 1 overloaded breaker and 0 dark devices, in normal running and 14 single f
 The exit code is 0 for a pass, 1 for an overload or a blackout that isn't accepted, 2 for a wrong
 command line or a file that's unreadable or has a mistake, and 3 if the report couldn't be written.
 
-## The file
+## The files
+
+The files are read in the order given, as the lines of one room. So an earlier file is above a later
+one, and "once" means once in all of them. A file's last line ends with that file, line feed or not.
+Each may begin with a byte-order mark, or be empty. With several files, a mistake's message begins
+like `gpu.txt: line 2`, or `standard input: line 2`.
+
+Name every file, and don't join them with another command, which can lose a line without a warning.
 
 | Line | Meaning |
 |-|-|
@@ -130,19 +139,21 @@ already has one.
 
 ## What's proved, and what's only tested
 
-The proofs run from the file's bytes to what's printed, and cover every run that doesn't crash. What
+The proofs run from the files' bytes to what's printed, and cover every run that doesn't crash. What
 they say of a breaker holds for a transfer switch too. A sign-off is an `accept` line.
 
-They compare the code with plain statements of what it should do: src/syntax.stet for the file,
+They compare the code with plain statements of what it should do: src/syntax.stet for the files,
 src/rules.stet for the loads, parts of src/room.stet and src/lifelines.stet for the wiring, and
 src/wording.stet for the report.
 
-**Proved of reading,** for any file that isn't refused:
+**Proved of reading,** for any files that aren't refused:
 
-- The room has exactly the file's feeds, breakers, switches and devices, in order, each with its own
-  name, figure and wiring, and it has the file's percentage.
-- It has the voltage on the file's one `voltage` line, or none if there's no such line. If any draw is
-  in watts, the file has that line.
+- Each file on the command line is read once, in order. The room's lines are all of their lines, and
+  none runs on into the next file.
+- The room has exactly the files' feeds, breakers, switches and devices, in order, each with its own
+  name, figure and wiring, and it has their percentage.
+- It has the voltage on their one `voltage` line, or none if there's no such line. If any draw is in
+  watts, they have that line.
 - A device is signed off exactly as an `accept` line says. None has two such lines, and the failure
   that each line names does leave its device dark.
 - Every other line is blank or a comment, and no comment hides a line behind an odd line break.
@@ -191,28 +202,30 @@ its limit:
   and name.
 - The first line and the verdict are right. The verdict counts each overloaded breaker, each device
   with a blackout that isn't accepted, and each accepted risk once.
-- The command reads the file that it's given, prints that report and nothing else, and exits with 0
-  for a pass and 1 for a fail, or with 3 if the write fails. If the file is unreadable or refused, it
-  exits with 2 and prints nothing on standard output.
+- The command prints that report and nothing else, and exits with 0 for a pass and 1 for a fail, or
+  with 3 if the write fails. If any file is unreadable or refused, it exits with 2 and prints nothing
+  on standard output.
 
-**Where the proofs stop.** They take Stet's library as it is for reading the command line and a
-decimal number, dropping the percentage's trailing zeros and lining up the table's cells. Tests cover
-those. Nothing shows that the file is complete.
+**Where the proofs stop.** They take Stet's library as it is for reading the command line, a whole
+file and a decimal number, dropping the percentage's trailing zeros and lining up the table's cells.
+Tests cover those. Nothing shows that a file is complete.
 
 **Only tested:**
 
-- That a correct file isn't refused, and that a name has to be declared above the line that uses it.
+- That a correct room isn't refused, and gets the same report however it's divided among files.
+- That a name has to be declared above the line that uses it.
 - That the `voltage` line has to be above the first draw in watts, and that it doesn't change a byte
   of the report if there's no such draw.
-- The message and line number for a mistake, the exit code for a wrong command line, and the refusal
-  of a name with a control character.
+- The message, file name and line number for a mistake, the message for an unreadable file, the exit
+  code for a wrong command line such as a second `-`, and the refusal of a name with a control
+  character.
 - The order of the failures' sections and their lines, that none is repeated, and that a tie for the
   worst case goes to the first.
 
-The tests read generated files back, with and without a mistake, compare the audit and the report
-with plain models on generated rooms, and run the built program on 100,000 servers, in amps and in
-watts, and with and without switches and sign-offs. They also run this page's command for trying new
-equipment.
+The tests read generated files back, with and without a mistake, divide them at random, and compare
+the audit and the report with plain models on generated rooms. They run the built program on 100,000
+servers, in amps and in watts, in one file and in thousands, and with and without switches and
+sign-offs. They also run this page's commands for trying new equipment.
 
 **Checked at run time:** that the wiring leads back to the feeds with no loops, that indexes are in
 range and that no sum overflows. If one of those failed, the program would crash without a verdict.

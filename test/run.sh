@@ -43,6 +43,15 @@ expect_text watts 'device s49.49.39 0.049kW on'
 expect_exit 0 "$PROGRAM" watts
 cmp out in-amps
 
+# The same hall in over 2,500 files, none of which ends with a line feed.
+mkdir parts
+awk '
+  NR % 42 == 1 { close(part); part = sprintf("parts/rack=%06d.txt", NR) }
+  { printf "%s%s", (NR % 42 == 1 ? "" : "\n"), $0 > part }
+' hall
+expect_exit 0 "$PROGRAM" parts/*
+cmp out in-amps
+
 # One more milliamp overloads the rack's breaker and the row's, on each side.
 echo 'device straw 1mA on a7.7 b7.7' >> hall
 expect_exit 1 "$PROGRAM" - < hall
