@@ -95,7 +95,9 @@ limit. So three servers of `640W` at `120V` come to exactly 16 A, though each dr
 Two mistakes can't be detected:
 
 - A file has no closing line, so one that's cut short can still be a valid room. Check the counts on
-  the report's first line.
+  the report's first line. In particular, **a file that's still being written can pass,** since its
+  text can't show that there's more to come. So don't have a script rewrite one in place. Write a new
+  file in the same folder, and then rename it, as in `make-room > room.new && mv room.new room.txt`.
 - Names are compared byte for byte, so names that only look alike, as with a Latin and a Cyrillic
   `a`, are different names. So are two that differ by an invisible character that isn't listed above.
   A load that's divided between two such breakers can pass.
