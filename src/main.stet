@@ -54,7 +54,8 @@ fn name_of(file: cli.FileOrDash) -> Text {
 }
 
 fn read_whole(file: cli.FileOrDash) -> List<u8> {
-  // It returns all that's in the file that it's given, and fails just if that can't be read.
+  // It reads the given file once and returns all of it, and fails only if that can't be done.
+  claim io.reader_or_stdin.calls.size <= 1 and io.Reader.read_all.calls.size <= 1
   claim before io.reader_or_stdin(path) { path == file.path() }
   claim before io.Reader.read_all(reader, _) {
     any io.reader_or_stdin returned opened { reader == opened }
@@ -110,7 +111,10 @@ fn main() -> u8 {
     any cli.read<Options> returned given { identical(files, given.files) }
   }
 
+  // Nothing else reads them, which could use up a pipe's lines.
   claim read_each.calls.size <= 1
+  claim never uses files except [read_each]
+  claim never uses Stdin except [read_each]
 
   options = cli.read<Options>("rack-audit") catch e { return cli.report(e) }
   files = read_each(options.files) catch e { return complain(:bad_input, "{e}") }
