@@ -1,23 +1,20 @@
 import ./current { Draw }
-import ./layout
+import ./fixtures { room_of, two_strips }
 import ./room { Breaker, Cord, Cords, Device, Node }
-import ./samples { one_file }
 
-const two_strips = "continuous 80%\nfeeds A B\nbreaker a 20A from A\nbreaker b 20A from B\n"
+// These are the nodes of `two_strips`.
 const feed_a = 0
 const feed_b = 1
 const strip_a = 2
 const strip_b = 3
-
-fn audit_of(devices: Str) -> Audit { run(layout.parse(one_file(two_strips + devices))) }
 
 fn overload(scenario: Scenario, node: NodeId, load: Int) -> Finding {
   Finding { scenario, overloads: [Reading { node, load }], dark: [] }
 }
 
 test "a breaker may reach its limit, but not go a milliamp over" {
-  expect audit_of("device web 16000mA on a b").passes()
-  expect audit_of("device web 16001mA on a b").findings == [
+  expect run(room_of(two_strips + "device web 16000mA on a b")).passes()
+  expect run(room_of(two_strips + "device web 16001mA on a b")).findings == [
     overload(:node_fails(feed_a), strip_b, 16_001),
     overload(:node_fails(feed_b), strip_a, 16_001),
     overload(:node_fails(strip_a), strip_b, 16_001),
@@ -28,7 +25,7 @@ test "a breaker may reach its limit, but not go a milliamp over" {
 }
 
 test "half a milliamp too much is an overload on both sides" {
-  expect audit_of("device web 32001mA on a b").findings[0] == Finding {
+  expect run(room_of(two_strips + "device web 32001mA on a b")).findings[0] == Finding {
     scenario: :normal,
     overloads: [Reading { node: strip_a, load: 16_001 }, Reading { node: strip_b, load: 16_001 }],
     dark: [],
@@ -36,25 +33,27 @@ test "half a milliamp too much is an overload on both sides" {
 }
 
 test "halves are added up before they're rounded" {
-  expect audit_of("device x 1mA on a b\ndevice y 1mA on a b").normal_loads == [1, 1, 1, 1]
+  room = room_of(two_strips + "device x 1mA on a b\ndevice y 1mA on a b")
+  expect run(room).normal_loads == [1, 1, 1, 1]
 }
 
 test "watts that come to exactly the limit pass, though no one device draws whole milliamps" {
-  full = "voltage 120V\ndevice x 640W on a b\ndevice y 640W on a b\ndevice z 640W on a b\n"
-  expect audit_of(full).passes()
-  expect audit_of(full).peaks[strip_a].load == 16_000
-  expect audit_of(full + "device straw 1mA on a b").findings[0]
+  full =
+    two_strips + "voltage 120V\ndevice x 640W on a b\ndevice y 640W on a b\ndevice z 640W on a b\n"
+  expect run(room_of(full)).passes()
+  expect run(room_of(full)).peaks[strip_a].load == 16_000
+  expect run(room_of(full + "device straw 1mA on a b")).findings[0]
     == overload(:node_fails(feed_a), strip_b, 16_001)
 }
 
 test "a thousandth of a milliamp too much is an overload" {
   // 1 W at 999 V is 1.001 mA.
-  expect audit_of("voltage 999V\ndevice x 15999mA on a b\ndevice y 1W on a b").findings[0]
-    == overload(:node_fails(feed_a), strip_b, 16_001)
+  room = room_of(two_strips + "voltage 999V\ndevice x 15999mA on a b\ndevice y 1W on a b")
+  expect run(room).findings[0] == overload(:node_fails(feed_a), strip_b, 16_001)
 }
 
 test "equipment that can go dark fails the layout, even if it draws nothing" {
-  audit = audit_of("device kvm 0A on a")
+  audit = run(room_of(two_strips + "device kvm 0A on a"))
   expect not audit.passes()
   expect audit.findings.all(finding => finding.dark == [0] and finding.overloads.is_empty())
   expect audit.findings.map(finding => finding.scenario)
@@ -62,7 +61,7 @@ test "equipment that can go dark fails the layout, even if it draws nothing" {
 }
 
 test "a standing overload isn't repeated under failures that don't add to it" {
-  findings = audit_of("device web 17A on a a").findings
+  findings = run(room_of(two_strips + "device web 17A on a a")).findings
   expect findings.filter(finding => not finding.overloads.is_empty())
     == [overload(:normal, strip_a, 17_000)]
 }

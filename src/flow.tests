@@ -1,5 +1,4 @@
-import ./layout
-import ./samples { one_file }
+import ./fixtures { room_of }
 
 // The nodes are A, B, panel, a1, a2 and b1, in that order.
 const wiring = """
@@ -9,13 +8,12 @@ const wiring = """
   breaker a1 20A from panel
   breaker a2 20A from panel
   breaker b1 20A from B
+
   """
 const feed_a = 0
 const panel = 2
 const a1 = 3
 const a2 = 4
-
-fn network_with(devices: Str) -> Network { Network(layout.parse(one_file("{wiring}\n{devices}"))) }
 
 fn Network.milliamps(self, scenario: Scenario) -> List<Int> {
   var loads = copy @normal_loads
@@ -24,7 +22,7 @@ fn Network.milliamps(self, scenario: Scenario) -> List<Int> {
 }
 
 test "a server splits its draw, and pulls it all from the side that survives" {
-  network = network_with("device web 1000mA on a1 b1")
+  network = Network(room_of(wiring + "device web 1000mA on a1 b1"))
   expect network.milliamps(:normal) == [500, 500, 500, 500, 0, 500]
   expect network.milliamps(:node_fails(each(feed_a, panel, a1))) == [0, 1000, 0, 0, 0, 1000]
   expect network.milliamps(:node_fails(a2)) == network.milliamps(:normal)
@@ -34,7 +32,7 @@ test "a server splits its draw, and pulls it all from the side that survives" {
 }
 
 test "an odd draw counts once where its cords meet" {
-  network = network_with("device web 1001mA on a1 a2")
+  network = Network(room_of(wiring + "device web 1001mA on a1 a2"))
   expect network.milliamps(:normal) == [1001, 0, 1001, 501, 501, 0]
   expect network.milliamps(:node_fails(a1)) == [1001, 0, 1001, 0, 1001, 0]
   expect network.milliamps(:node_fails(panel)) == [0, 0, 0, 0, 0, 0]
@@ -42,14 +40,14 @@ test "an odd draw counts once where its cords meet" {
 }
 
 test "two cords in one breaker survive a supply's failure, but not the breaker's" {
-  network = network_with("device web 1001mA on a1 a1")
+  network = Network(room_of(wiring + "device web 1001mA on a1 a1"))
   expect network.milliamps(:supply_fails(0, each(Cord.all))) == [1001, 0, 1001, 1001, 0, 0]
   expect network.dark_devices(:supply_fails(0, :first)).is_empty()
   expect network.dark_devices(:node_fails(a1)) == [0]
 }
 
 test "a device with one cord goes dark with its supply" {
-  network = network_with("device web 1A on a1 b1\ndevice kvm 300mA on a2")
+  network = Network(room_of(wiring + "device web 1A on a1 b1\ndevice kvm 300mA on a2"))
   expect network.milliamps(:normal) == [800, 500, 800, 500, 300, 500]
   expect network.milliamps(:supply_fails(1, :first)) == [500, 500, 500, 500, 0, 500]
   expect network.dark_devices(:supply_fails(1, :first)) == [1]
@@ -57,6 +55,6 @@ test "a device with one cord goes dark with its supply" {
 
 test "the largest draw shifts without overflow" {
   most = current.max_milliamps
-  network = network_with("device web {most}mA on a1 a2\n{each("", "voltage 1000V")}")
+  network = Network(room_of(wiring + "device web {most}mA on a1 a2\n{each("", "voltage 1000V")}"))
   expect network.milliamps(:node_fails(a2)) == [most, 0, most, most, 0, 0]
 }

@@ -1,11 +1,10 @@
+import ./fixtures { room_of }
 import ./samples { Sample }
 
 const start = "continuous 80%\nfeeds A B\nbreaker a 20A from A\n"
 
-fn parse_one(file: [u8]) -> Room { parse(samples.one_file(file)) }
-
 fn complaint(file: [u8]) -> Text {
-  _ = parse_one(file) catch mistake { return mistake.message(["room.txt"]) }
+  _ = room_of(file) catch mistake { return mistake.message(["room.txt"]) }
   "accepted"
 }
 
@@ -24,7 +23,7 @@ test "every kind of line is read" {
     voltage 208V
     device gpu 1.04kW on ats
     """
-  parsed = parse_one(file)
+  parsed = room_of(file)
   expect parsed.continuous == 62.5
   expect parsed.voltage == 208
   expect parsed.nodes == [
@@ -42,7 +41,7 @@ test "every kind of line is read" {
 }
 
 test "a byte-order mark, CR LF and tabs make no difference" {
-  expect parse_one("\u{feff}" + start.replace("\n", "\r\n").replace(" ", "\t")) == parse_one(start)
+  expect room_of("\u{feff}" + start.replace("\n", "\r\n").replace(" ", "\t")) == room_of(start)
 }
 
 test "a comment can't swallow a device that an editor shows on the next line" {
@@ -53,7 +52,7 @@ test "a comment can't swallow a device that an editor shows on the next line" {
 }
 
 test "a stray CR or a page break makes no difference at either end of a line" {
-  expect parse_one(start.replace("\n", each("\r\r\n", "\n\r", "\n\u{c}"))) == parse_one(start)
+  expect room_of(start.replace("\n", each("\r\r\n", "\n\r", "\n\u{c}"))) == room_of(start)
 }
 
 test "a wrong line is refused, with its number" {
@@ -142,7 +141,7 @@ test "an invisible character is a mistake anywhere in any name, but not in a com
       expect complaint("feeds A {name}") == "line 1: {message}"
     }
 
-    expect parse_one("#{char}\n{file.replace("\n", " # a{char}\n")}") == parse_one(file)
+    expect room_of("#{char}\n{file.replace("\n", " # a{char}\n")}") == room_of(file)
   }
 }
 
@@ -159,7 +158,7 @@ test "the characters next to the invisible ones are allowed, unless they're cont
 
 test "names that only look alike are different names" {
   names = ["\u{430}", "\u{e4}", "a\u{308}"]
-  expect parse_one(start + names.map(name => "breaker {name} 1A from a").join("\n")).nodes.size == 6
+  expect room_of(start + names.map(name => "breaker {name} 1A from a").join("\n")).nodes.size == 6
 }
 
 test "a device can't be listed twice, or supply anything" {
@@ -218,7 +217,7 @@ test "the fraction and the feeds have no defaults" {
 }
 
 test "a room has one voltage or none" {
-  expect parse_one(start).voltage is none
+  expect room_of(start).voltage is none
   expect complaint(start + "voltage 208V\n" + each("voltage 208V", "voltage 240V"))
     == "line 5: there's already a `voltage` line"
 }
@@ -250,7 +249,7 @@ test "any draw in volt-amps is refused, with advice that works" (sample: Sample,
 
   voltage = if described.room.voltage is none { "voltage 208V\n" } else { "" }
   for draw in ["{volt_amps}W", "{in_thousands}kW"] {
-    mended = parse_one("{file}{voltage}device new {draw} on strip")
+    mended = room_of("{file}{voltage}device new {draw} on strip")
     expect mended.devices.last()?.draw == :watts(volt_amps)
   }
 }
@@ -283,7 +282,7 @@ test "the room has every breaker and device of its file, with its figures and wi
   described = samples.describe(sample)
   mark = if has_mark { "\u{feff}" } else { "" }
   ending = if has_last_line_feed { "\n" } else { "" }
-  expect parse_one("{mark}{described.file()}{ending}") == described.room
+  expect room_of("{mark}{described.file()}{ending}") == described.room
 }
 
 // Each of these is wrong wherever it stands in a sample.
@@ -340,6 +339,6 @@ test "without its voltage line, a file is refused at its first draw in watts" (s
     expect complaint(file) == "line {at + 1}: a draw in watts needs a `voltage` line above it"
   } else {
     room = described.room
-    expect parse_one(file) == Room(room.continuous, room.nodes, room.devices)
+    expect room_of(file) == Room(room.continuous, room.nodes, room.devices)
   }
 }

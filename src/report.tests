@@ -1,15 +1,14 @@
-import ./layout
-import ./samples { Sample, in_amps, one_file }
+import ./fixtures { room_of }
+import ./samples { Sample, in_amps }
 
-const two_strips = "continuous 80%\nfeeds A B\nbreaker a 20A from A\nbreaker b 30A from B\n"
+// The ratings differ, so that a row with the other breaker's figures would be noticed.
+const unequal_strips = "continuous 80%\nfeeds A B\nbreaker a 20A from A\nbreaker b 30A from B\n"
 
-fn report_of(devices: Str) -> Text {
-  room = layout.parse(one_file(two_strips + devices))
-  render(room, audit.run(room))
-}
+fn audit_and_render(room: Room) -> Text { render(room, audit.run(room)) }
 
 test "a layout that passes shows each breaker's headroom" {
-  expect report_of("device web 10A on a b") == """
+  room = room_of(unequal_strips + "device web 10A on a b")
+  expect audit_and_render(room) == """
     2 breakers and 1 device. A breaker's limit is 80% of its rating.
 
     Name    Rating     Limit   Normal     Worst  Headroom  Worst case
@@ -24,7 +23,8 @@ test "a layout that passes shows each breaker's headroom" {
 }
 
 test "a layout that fails lists each problem under its cause, and counts it once" {
-  expect report_of("device web 1mA on b a\ndevice tape 16A on a") == """
+  room = room_of(unequal_strips + "device web 1mA on b a\ndevice tape 16A on a")
+  expect audit_and_render(room) == """
     2 breakers and 2 devices. A breaker's limit is 80% of its rating.
 
     Name    Rating     Limit    Normal     Worst  Headroom  Worst case
@@ -60,7 +60,7 @@ test "a layout that fails lists each problem under its cause, and counts it once
 }
 
 test "each overload has its own excess, and each dark device its own line" {
-  room = layout.parse(one_file("""
+  room = room_of("""
     continuous 62.5%
     feeds A B
     breaker a 20A from A
@@ -68,8 +68,8 @@ test "each overload has its own excess, and each dark device its own line" {
     device web 19A on a b
     device kvm 250mA on b
     device tape 1A on b b
-    """))
-  expect render(room, audit.run(room)) == """
+    """)
+  expect audit_and_render(room) == """
     2 breakers and 3 devices. A breaker's limit is 62.5% of its rating.
 
     Name    Rating     Limit    Normal     Worst  Headroom  Worst case
@@ -218,5 +218,5 @@ test "a room with no draws in watts gets one report, at any voltage or none" (
   devices = room.devices.filter(device => device.draw is :milliamps(_))
   without = Room(room.continuous, room.nodes, devices)
   with_voltage = Room(room.continuous, room.nodes, devices, volts)
-  expect render(with_voltage, audit.run(with_voltage)) == render(without, audit.run(without))
+  expect audit_and_render(with_voltage) == audit_and_render(without)
 }

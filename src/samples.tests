@@ -45,8 +45,6 @@ pub data Described { room: Room, lines: List<Text> }
 
 pub fn Described.file(self) -> Text { @lines.join("\n") }
 
-pub fn one_file(contents: [u8]) -> List<List<u8>> { [contents] }
-
 pub fn describe(sample: Sample) -> Described {
   var nodes: List<Node> = [Node { name: "A" }, Node { name: "B" }], devices = List<Device>()
   var lines: List<Text> = ["feeds A B"], names = Set<Text>()
