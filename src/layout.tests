@@ -1,12 +1,5 @@
-import ./fixtures { room_of }
+import ./fixtures { mistake_in, on_line, one_strip, room_of }
 import ./samples { Sample }
-
-const start = "continuous 80%\nfeeds A B\nbreaker a 20A from A\n"
-
-fn complaint(file: [u8]) -> Text {
-  _ = room_of(file) catch mistake { return mistake.message(["room.txt"]) }
-  "accepted"
-}
 
 test "every kind of line is read" {
   file = """
@@ -41,60 +34,50 @@ test "every kind of line is read" {
 }
 
 test "a byte-order mark, CR LF and tabs make no difference" {
-  expect room_of("\u{feff}" + start.replace("\n", "\r\n").replace(" ", "\t")) == room_of(start)
+  expect room_of("\u{feff}" + one_strip.replace("\n", "\r\n").replace(" ", "\t"))
+    == room_of(one_strip)
 }
 
 test "a comment can't swallow a device that an editor shows on the next line" {
   line_break = each("\r", "\u{b}", "\u{c}", "\u{85}", "\u{2028}", "\u{2029}")
   before = each("# Rack 2", "device web 1A on a a # new", "# Rack 2\u{a0}")
-  expect complaint("{start}{before}{line_break}device gpu 99A on a a\n")
-    == "line 4: there's a line break here other than LF or CR LF"
+  expect mistake_in("{one_strip}{before}{line_break}device gpu 99A on a a\n")
+    == on_line(4, :stray_line_break)
 }
 
 test "a stray CR or a page break makes no difference at either end of a line" {
-  expect room_of(start.replace("\n", each("\r\r\n", "\n\r", "\n\u{c}"))) == room_of(start)
+  expect room_of(one_strip.replace("\n", each("\r\r\n", "\n\r", "\n\u{c}"))) == room_of(one_strip)
 }
 
 test "a wrong line is refused, with its number" {
-  not_current = "isn't a current such as 16A, 1.25A or 1250mA, "
-    + "in whole milliamps from 0 to 4611686018427387903"
-  cases: List<(Text, Text)> = [
-    (
-      "server s 1A on a",
-      "expected continuous, voltage, feeds, breaker, transfer, device or accept, but found `server`",
-    ),
-    ("voltage", "expected `voltage VOLTAGE`"),
-    ("voltage 208 V", "expected `voltage VOLTAGE`"),
-    ("voltage 1001V", "`1001V` isn't a voltage such as 208V, in whole volts from 1 to 1000"),
-    ("feeds C", "expected `feeds NAME NAME`"),
-    ("breaker b 20 A from B", "expected `breaker NAME RATING from PARENT`"),
-    ("transfer t 15A from a", "expected `transfer NAME RATING from PREFERRED BACKUP`"),
-    ("transfer a 15A from A B", "the name `a` is already taken"),
-    ("transfer t 15 from A B", "`15` {not_current}"),
-    (
-      "transfer t 15A from a t",
-      "no feed, breaker or transfer switch named `t` comes before this line",
-    ),
-    ("device s 1A on", "expected `device NAME DRAW on BREAKER [BREAKER]`"),
-    ("device s 1A on a a a", "expected `device NAME DRAW on BREAKER [BREAKER]`"),
-    ("feeds C D", "there's already a `feeds` line"),
-    ("continuous 90%", "there's already a `continuous` line"),
-    ("breaker b 20 from B", "`20` {not_current}"),
-    ("device s -1A on a", "`-1A` {not_current}"),
-    ("device s 1.0004A on a", "`1.0004A` {not_current}"),
-    ("device s\u{1b}[2J 1A on a", "a name can't contain a control character"),
-    ("device s\u{7f} 1A on a", "a name can't contain a control character"),
-    ("breaker a 20A from B", "the name `a` is already taken"),
-    ("device B 1A on a", "the name `B` is already taken"),
-    (
-      "breaker b 20A from b",
-      "no feed, breaker or transfer switch named `b` comes before this line",
-    ),
-    ("device s 1A on a b", "no feed, breaker or transfer switch named `b` comes before this line"),
-    ("device s 1A on a B", "`B` is a feed, and a device has to plug into a breaker"),
+  cases: List<(Text, Problem)> = [
+    ("server s 1A on a", :unknown_statement("server")),
+    ("voltage", :malformed(:voltage)),
+    ("voltage 208 V", :malformed(:voltage)),
+    ("voltage 1001V", :bad_voltage("1001V")),
+    ("feeds C", :malformed(:feeds)),
+    ("breaker b 20 A from B", :malformed(:breaker)),
+    ("transfer t 15A from a", :malformed(:transfer)),
+    ("transfer a 15A from A B", :name_taken("a")),
+    ("transfer t 15 from A B", :bad_current("15")),
+    ("transfer t 15A from a t", :unknown_source("t")),
+    ("device s 1A on", :malformed(:device)),
+    ("device s 1A on a a a", :malformed(:device)),
+    ("feeds C D", :repeated(:feeds)),
+    ("continuous 90%", :repeated(:continuous)),
+    ("breaker b 20 from B", :bad_current("20")),
+    ("device s -1A on a", :bad_current("-1A")),
+    ("device s 1.0004A on a", :bad_current("1.0004A")),
+    ("device s\u{1b}[2J 1A on a", :unprintable_name),
+    ("device s\u{7f} 1A on a", :unprintable_name),
+    ("breaker a 20A from B", :name_taken("a")),
+    ("device B 1A on a", :name_taken("B")),
+    ("breaker b 20A from b", :unknown_source("b")),
+    ("device s 1A on a b", :unknown_source("b")),
+    ("device s 1A on a B", :plugged_into_feed("B")),
   ]
-  for (line, message) in cases { expect complaint(start + line) == "line 4: {message}" }
-  expect complaint(concat([start, [0xff]])) == "line 4: this isn't UTF-8 text"
+  for (line, problem) in cases { expect mistake_in(one_strip + line) == on_line(4, problem) }
+  expect mistake_in(concat([one_strip, [0xff]])) == on_line(4, :not_utf8)
 }
 
 // Each range has its first and last code point.
@@ -128,17 +111,16 @@ fn lines_that_name(name: Str) -> List<Text> {
 }
 
 test "an invisible character is a mistake anywhere in any name, but not in a comment" {
-  file = start + "device s 1A on a\n"
+  file = one_strip + "device s 1A on a\n"
   (first, last) = each(invisible_ranges)
   for code in first..=last {
     char = char_of(code)
     for (before, after) in [("", "a"), ("a", ""), ("ü", "1"), ("", "")] {
       name = "{before}{char}{after}"
-      message =
-        "the name `{before}<U+{code.hex(4).upper_ascii()}>{after}` has an invisible character"
-      for line in lines_that_name(name) { expect complaint(file + line) == "line 5: {message}" }
-      expect complaint("feeds {name} B") == "line 1: {message}"
-      expect complaint("feeds A {name}") == "line 1: {message}"
+      problem: Problem = :invisible_char("{before}<U+{code.hex(4).upper_ascii()}>{after}")
+      for line in lines_that_name(name) { expect mistake_in(file + line) == on_line(5, problem) }
+      expect mistake_in("feeds {name} B") == on_line(1, problem)
+      expect mistake_in("feeds A {name}") == on_line(1, problem)
     }
 
     expect room_of("#{char}\n{file.replace("\n", " # a{char}\n")}") == room_of(file)
@@ -148,28 +130,30 @@ test "an invisible character is a mistake anywhere in any name, but not in a com
 test "the characters next to the invisible ones are allowed, unless they're controls" {
   (first, last) = each(invisible_ranges)
   code = each(first - 1, last + 1)
-  expect complaint("{start}breaker a{char_of(code)} 1A from a")
-    == if code is 0x9f | 0x202e {
-      "line 4: a name can't contain a control character"
-    } else {
-      "accepted"
-    }
+  mistake = mistake_in("{one_strip}breaker a{char_of(code)} 1A from a")
+  if code is 0x9f | 0x202e {
+    expect mistake == on_line(4, :unprintable_name)
+  } else {
+    expect mistake is none
+  }
 }
 
 test "names that only look alike are different names" {
   names = ["\u{430}", "\u{e4}", "a\u{308}"]
-  expect room_of(start + names.map(name => "breaker {name} 1A from a").join("\n")).nodes.size == 6
+  expect room_of(one_strip + names.map(name => "breaker {name} 1A from a").join("\n")).nodes.size
+    == 6
 }
 
 test "a device can't be listed twice, or supply anything" {
-  file = start + "device s 1A on a\n"
-  expect complaint(file + "device s 1A on a") == "line 5: the name `s` is already taken"
-  expect complaint(file + each("device t 1A on s", "breaker t 1A from s", "transfer t 1A from a s"))
-    == "line 5: no feed, breaker or transfer switch named `s` comes before this line"
+  file = one_strip + "device s 1A on a\n"
+  expect mistake_in(file + "device s 1A on a") == on_line(5, :name_taken("s"))
+  expect mistake_in(
+    file + each("device t 1A on s", "breaker t 1A from s", "transfer t 1A from a s")
+  ) == on_line(5, :unknown_source("s"))
 }
 
 test "a sign-off has to name a device, and a failure that leaves it dark" {
-  file = start + """
+  file = one_strip + """
     transfer ats 15A from a B
     device kvm 1A on ats
     device web 1A on a ats
@@ -177,22 +161,20 @@ test "a sign-off has to name a device, and a failure that leaves it dark" {
     accept tape up to a
 
     """
-  no_risk = "fails, so there's no such risk to accept"
-  no_source = "no feed, breaker or transfer switch named"
-  cases: List<(Text, Text)> = [
-    ("accept kvm", "expected `accept DEVICE up to NAME`"),
-    ("accept kvm up to ats a", "expected `accept DEVICE up to NAME`"),
-    ("accept a up to A", "no device named `a` comes before this line"),
-    ("accept new up to a\ndevice new 1A on a", "no device named `new` comes before this line"),
-    ("accept kvm up to kvm", "{no_source} `kvm` comes before this line"),
-    ("accept kvm up to b\nbreaker b 1A from B", "{no_source} `b` comes before this line"),
-    ("accept tape up to A", "there's already an `accept` line for `tape`"),
-    ("accept kvm up to a", "`kvm` doesn't go dark when `a` {no_risk}"),
-    ("accept kvm up to B\nnonsense", "`kvm` doesn't go dark when `B` {no_risk}"),
-    ("accept web up to a", "`web` doesn't go dark when `a` {no_risk}"),
-    ("accept web up to ats", "`web` doesn't go dark when `ats` {no_risk}"),
+  cases: List<(Text, Problem)> = [
+    ("accept kvm", :malformed(:accept)),
+    ("accept kvm up to ats a", :malformed(:accept)),
+    ("accept a up to A", :unknown_device("a")),
+    ("accept new up to a\ndevice new 1A on a", :unknown_device("new")),
+    ("accept kvm up to kvm", :unknown_source("kvm")),
+    ("accept kvm up to b\nbreaker b 1A from B", :unknown_source("b")),
+    ("accept tape up to A", :accepted_twice("tape")),
+    ("accept kvm up to a", :stale_sign_off("kvm", "a")),
+    ("accept kvm up to B\nnonsense", :stale_sign_off("kvm", "B")),
+    ("accept web up to a", :stale_sign_off("web", "a")),
+    ("accept web up to ats", :stale_sign_off("web", "ats")),
   ]
-  for (line, message) in cases { expect complaint(file + line) == "line 9: {message}" }
+  for (line, problem) in cases { expect mistake_in(file + line) == on_line(9, problem) }
 }
 
 test "a sign-off is refused exactly if its failure leaves the device powered" (sample: Sample) {
@@ -200,39 +182,37 @@ test "a sign-off is refused exactly if its failure leaves the device powered" (s
   nodes = described.room.nodes
   device = described.room.devices.last_where(listed => listed.accepted_up_to is none) else return
   for top, node in nodes {
-    answer = complaint("{described.file()}\naccept {device.name} up to {node.name}")
+    mistake = mistake_in("{described.file()}\naccept {device.name} up to {node.name}")
     if samples.goes_dark(nodes, device, top) {
-      expect answer == "accepted"
+      expect mistake is none
     } else {
-      expect answer.starts_with("line {described.lines.size + 1}: `{device.name}` doesn't go dark")
+      expect mistake == on_line(described.lines.size + 1, :stale_sign_off(device.name, node.name))
     }
   }
 }
 
 test "the fraction and the feeds have no defaults" {
-  expect complaint(each("", "feeds A B")) == "the file needs a line `continuous PERCENT`"
-  expect complaint("continuous 80%") == "the file needs a line `feeds NAME NAME`"
-  expect complaint("continuous 0.8")
-    == "line 1: `0.8` isn't a percentage from 0.01% to 100%, with at most two decimals"
+  expect mistake_in(each("", "feeds A B"))
+    == Mistake { place: none, problem: :missing(:continuous) }
+  expect mistake_in("continuous 80%") == Mistake { place: none, problem: :missing(:feeds) }
+  expect mistake_in("continuous 0.8") == on_line(1, :bad_percent("0.8"))
 }
 
 test "a room has one voltage or none" {
-  expect room_of(start).voltage is none
-  expect complaint(start + "voltage 208V\n" + each("voltage 208V", "voltage 240V"))
-    == "line 5: there's already a `voltage` line"
+  expect room_of(one_strip).voltage is none
+  expect mistake_in(one_strip + "voltage 208V\n" + each("voltage 208V", "voltage 240V"))
+    == on_line(5, :repeated(:voltage))
 }
 
 test "a draw in watts needs a voltage above it, even if it's nothing" {
   draw = each("520W", "1.04kW", "0W")
-  expect complaint("{start}device s {draw} on a\n{each("", "voltage 208V")}")
-    == "line 4: a draw in watts needs a `voltage` line above it"
+  expect mistake_in("{one_strip}device s {draw} on a\n{each("", "voltage 208V")}")
+    == on_line(4, :no_voltage)
 }
 
 test "a wrong power is refused" {
   draw = each("350.5W", "1.0405kW", "-1W", "520w", "1KW")
-  expect complaint("{start}voltage 208V\ndevice s {draw} on a")
-    == "line 5: `{draw}` isn't a power such as 520W or 1.04kW, "
-      + "in whole watts from 0 to 9223372036854775807"
+  expect mistake_in("{one_strip}voltage 208V\ndevice s {draw} on a") == on_line(5, :bad_power(draw))
 }
 
 test "any draw in volt-amps is refused, with advice that works" (sample: Sample, volt_amps: u32) {
@@ -241,9 +221,8 @@ test "any draw in volt-amps is refused, with advice that works" (sample: Sample,
   in_thousands = samples.in_amps(volt_amps)
   for figure in ["{volt_amps}", "{volt_amps}.5", "{in_thousands}k", "{in_thousands}K"] {
     for unit in ["VA", "Va", "vA", "va"] {
-      expect complaint("{file}device new {figure}{unit} on strip")
-        == "line {described.lines.size + 2}: in place of `{figure}{unit}`, "
-          + "write the volt-amps figure with W or kW as the unit, and not the datasheet's watts"
+      expect mistake_in("{file}device new {figure}{unit} on strip")
+        == on_line(described.lines.size + 2, :in_volt_amps("{figure}{unit}"))
     }
   }
 
@@ -256,22 +235,21 @@ test "any draw in volt-amps is refused, with advice that works" (sample: Sample,
 
 test "a rating in volt-amps is told to be a current, since it can't be in watts" {
   line = each("breaker b 5kVA from B", "transfer t 5kVA from A B")
-  expect complaint(start + line).starts_with("line 4: `5kVA` isn't a current such as 16A")
+  expect mistake_in(one_strip + line) == on_line(4, :bad_current("5kVA"))
 }
 
 test "draws that are too large to add up are refused" {
-  file = start + "device s 4611686018427387903mA on a\n"
-  expect complaint(file) == "accepted"
-  expect complaint(file + "device t 1mA on a")
-    == "line 5: the draws add up to more than 4611686018427387903mA"
+  file = one_strip + "device s 4611686018427387903mA on a\n"
+  expect mistake_in(file) is none
+  expect mistake_in(file + "device t 1mA on a") == on_line(5, :too_much_draw)
 }
 
 test "a voltage doesn't move that limit, wherever it's given" {
   large = "device s 4611686018427387902mA on a\n"
-  file = start + each("voltage 1000V\n{large}", "{large}voltage 1000V\n")
-  expect complaint("{file}device t {each("1mA", "1W")} on a") == "accepted"
-  expect complaint("{file}device t {each("2mA", "2W", "9223372036854775807W")} on a")
-    == "line 6: the draws add up to more than 4611686018427387903mA"
+  file = one_strip + each("voltage 1000V\n{large}", "{large}voltage 1000V\n")
+  expect mistake_in("{file}device t {each("1mA", "1W")} on a") is none
+  expect mistake_in("{file}device t {each("2mA", "2W", "9223372036854775807W")} on a")
+    == on_line(6, :too_much_draw)
 }
 
 test "the room has every breaker and device of its file, with its figures and wiring" (
@@ -319,7 +297,7 @@ test "a wrong line is refused wherever it is" (sample: Sample, position: u8) {
   for slip in Slip.all {
     var spoiled = copy lines
     spoiled.insert(at, slip.line)
-    expect complaint(spoiled.join("\n")).starts_with("line {at + 1}: ")
+    expect mistake_in(spoiled.join("\n"))?.place?.line == at + 1
   }
 }
 
@@ -327,7 +305,7 @@ test "no statement can be given twice" (sample: Sample) {
   described = samples.describe(sample)
   for line in described.lines {
     if line.is_blank() or line.trim().starts_with("#") { continue }
-    expect complaint("{described.file()}\n{line}").starts_with("line {described.lines.size + 1}: ")
+    expect mistake_in("{described.file()}\n{line}")?.place?.line == described.lines.size + 1
   }
 }
 
@@ -336,7 +314,7 @@ test "without its voltage line, a file is refused at its first draw in watts" (s
   lines = described.lines.filter(line => not line.trim().starts_with("voltage"))
   file = lines.join("\n")
   if lines.find_where(line => line.contains("W")) is some(at) {
-    expect complaint(file) == "line {at + 1}: a draw in watts needs a `voltage` line above it"
+    expect mistake_in(file) == on_line(at + 1, :no_voltage)
   } else {
     room = described.room
     expect room_of(file) == Room(room.continuous, room.nodes, room.devices)
