@@ -1,6 +1,8 @@
 // Reads the files that describe a room. README.md gives the format.
+import ./ascii
 import ./current { Draw, Milliamps, Percent, Scaled, Volts }
 import ./lifelines { Lifelines }
+import ./lines
 import ./mistakes { Mistake, Place, Problem, Statement }
 import ./room { Breaker, Cords, Device, DeviceId, Node, NodeId, Room }
 import ./syntax { Words }
@@ -38,13 +40,14 @@ pub fn parse(files: [List<u8>]) -> Room {
     invariant draft.matches(syntax.statements_in(files[..at]))
 
     spec earlier = syntax.statements_in(files[..at])
-    spec lines = syntax.lines(file)
-    spec statements = lines.map(line => syntax.words(line))
+    spec file_lines = syntax.lines(file)
+    spec statements = file_lines.map(line => syntax.words(line))
     var line_number = 0
-    for line in without_byte_order_mark(file).split('\n') {
-      invariant 0 <= line_number <= lines.size and _rest.remaining() == lines[line_number..]
+    for line in lines.split(file) {
+      invariant 0 <= line_number <= file_lines.size
+        and _rest.remaining() == file_lines[line_number..]
       invariant draft.matches(earlier + statements[..line_number])
-      invariant every done in lines[..line_number] { syntax.is_one_line(done) }
+      invariant every done in file_lines[..line_number] { syntax.is_one_line(done) }
 
       spec before = draft
       spec above = earlier + statements[..line_number]
@@ -58,46 +61,6 @@ pub fn parse(files: [List<u8>]) -> Room {
   }
 
   draft.finish() catch problem { fail Mistake { place: none, problem } }
-}
-
-fn without_byte_order_mark(file: [u8]) -> [u8] { file.strip_prefix("\u{feff}") else file }
-
-const plain_ascii = ascii_set_where(byte => byte >= ' ')
-
-// An editor may start a new line at any of these, so what follows one mustn't pass for the rest of
-// a comment. A device could be lost that way.
-fn has_line_break(line: Str) -> Bool {
-  claim result == not syntax.is_one_line(line)
-
-  text = line.trim()
-
-  // Most lines are plain ASCII, and this is quicker than decoding them.
-  if text.bytes.skip(0, plain_ascii) == text.size {
-    proof plain_bytes_are_plain_chars(text)
-    return false
-  }
-
-  for char in text.chars {
-    if char is '\r' | '\u{b}' | '\u{c}' | '\u{85}' | '\u{2028}' | '\u{2029}' { return true }
-  }
-
-  false
-}
-
-proof fn plain_bytes_are_plain_chars(text: [u8]) {
-  require every byte in text { 0x20 <= byte < 0x80 }
-  claim every char in utf8_chars(text) { 0x20 <= char < 0x80 }
-
-  if text.size > 0 { plain_bytes_are_plain_chars(text[1..]) }
-}
-
-// A comment starts with a word that begins with #, so that "pdu#2" is a whole name and not "pdu".
-fn words_before_comment(line: Str) -> List<Str> {
-  claim result == syntax.words(line)
-
-  var words = line.words().list()
-  if words.find_where(word => word.starts_with("#")) is some(comment) { words.truncate(comment) }
-  words
 }
 
 // The part of a room that has been read so far.
@@ -184,9 +147,7 @@ fn Draft.add_line(edit self, line: [u8]) {
     syntax.is_one_line(line) and @follows(old self, syntax.words(line))
   }
 
-  text = line.utf8() else fail Problem.not_utf8
-  if has_line_break(text) { fail Problem.stray_line_break }
-  match words_before_comment(text) {
+  match lines.read_words(line) {
     [] => {}
     ["continuous", percent] => @set_continuous(percent)
     ["voltage", volts] => @set_voltage(volts)
@@ -280,13 +241,8 @@ fn Draft.add_sign_off(edit self, name: Str, top_name: Str) {
   @devices[id].accepted_up_to = top
 }
 
-const printable_ascii = ascii_set_where(byte => byte is ' '..='~')
-
 fn Draft.check_name(self, name: Str) {
-  // Most names are printable ASCII, and needn't be decoded.
-  if name.bytes.skip(0, printable_ascii) == name.size {
-    proof plain_bytes_are_plain_chars(name)
-  } else {
+  if not ascii.is_printable(name) {
     check_visible(name)
     if name.chars.any(char => char.is_unsafe_to_print()) { fail Problem.unprintable_name }
   }

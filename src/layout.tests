@@ -33,22 +33,6 @@ test "every kind of line is read" {
   ]
 }
 
-test "a byte-order mark, CR LF and tabs make no difference" {
-  expect room_of("\u{feff}" + one_strip.replace("\n", "\r\n").replace(" ", "\t"))
-    == room_of(one_strip)
-}
-
-test "a comment can't swallow a device that an editor shows on the next line" {
-  line_break = each("\r", "\u{b}", "\u{c}", "\u{85}", "\u{2028}", "\u{2029}")
-  before = each("# Rack 2", "device web 1A on a a # new", "# Rack 2\u{a0}")
-  expect mistake_in("{one_strip}{before}{line_break}device gpu 99A on a a\n")
-    == on_line(4, :stray_line_break)
-}
-
-test "a stray CR or a page break makes no difference at either end of a line" {
-  expect room_of(one_strip.replace("\n", each("\r\r\n", "\n\r", "\n\u{c}"))) == room_of(one_strip)
-}
-
 test "a wrong line is refused, with its number" {
   cases: List<(Text, Problem)> = [
     ("server s 1A on a", :unknown_statement("server")),
@@ -77,7 +61,6 @@ test "a wrong line is refused, with its number" {
     ("device s 1A on a B", :plugged_into_feed("B")),
   ]
   for (line, problem) in cases { expect mistake_in(one_strip + line) == on_line(4, problem) }
-  expect mistake_in(concat([one_strip, [0xff]])) == on_line(4, :not_utf8)
 }
 
 // Each range has its first and last code point.
