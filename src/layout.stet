@@ -1,10 +1,10 @@
 // Reads the files that describe a room. README.md gives the format.
-import ./ascii
 import ./current { Draw, Milliamps, Percent, Scaled, Volts }
 import ./lifelines { Lifelines }
 import ./lines
 import ./mistakes { Mistake, Place, Problem, Statement }
-import ./room { Breaker, Cords, Device, DeviceId, Node, NodeId, Room }
+import ./names { Names }
+import ./room { Breaker, Cords, Device, Node, NodeId, Room }
 import ./syntax { Words }
 
 // Reads the files in order, as the lines of one room. Fails at the first mistake, since a verdict
@@ -69,15 +69,14 @@ type Draft {
   voltage: Volts? = none,
   nodes: List<Node> = [],
   devices: List<Device> = [],
-  names: Map<Text, Named> = Map(),
+  names: Names = Names(),
   total_draw: Scaled = 0,
   lifelines: Lifelines = Lifelines(),  // Only an `accept` line brings these up to date.
 }
-  claim every id, node in @nodes { @names.get(node.name) == :node(id) }
-  claim every id, device in @devices { @names.get(device.name) == :device(id) }
+  claim every id, node in @nodes { @names.declared.get(node.name) == :node(id) }
+  claim every id, device in @devices { @names.declared.get(device.name) == :device(id) }
   claim @devices.all_distinct(device => device.name)
-  claim every name, _ in @names { not syntax.has_invisible_char(name) }
-  claim every name, named in @names {
+  claim every name, named in @names.declared {
     match named {
       :node(id) => syntax.names(@nodes, name, id)
       :device(id) => id < @devices.size and @devices[id].name == name
@@ -86,8 +85,6 @@ type Draft {
   claim @lifelines.are_true_of(@nodes)
   claim every device in @devices { not device.has_stale_sign_off(@nodes) }
   claim every device in @devices { device.draw is :milliamps(_) or @voltage is not none }
-
-type Named = node(NodeId) | device(DeviceId)
 
 spec fn Draft.matches(self, statements: [Words]) -> Bool {
   syntax.match_up(statements, @continuous, @voltage, @nodes, @devices)
@@ -189,30 +186,29 @@ fn Draft.add_feeds(edit self, first: Str, second: Str) {
 }
 
 fn Draft.add_breaker(edit self, name: Str, rating: Str, parent: Str) {
-  breaker = Breaker { rating: milliamps(rating), parent: @source(parent) }
+  breaker = Breaker { rating: milliamps(rating), parent: @names.node_or_fail(parent) }
   @add_node(Node { name, breaker })
 }
 
 fn Draft.add_switch(edit self, name: Str, rating: Str, preferred: Str, backup: Str) {
   breaker = Breaker {
     rating: milliamps(rating),
-    parent: @source(preferred),
-    backup: @source(backup),
+    parent: @names.node_or_fail(preferred),
+    backup: @names.node_or_fail(backup),
   }
 
   @add_node(Node { name, breaker })
 }
 
 fn Draft.add_node(edit self, take node: Node) {
-  @check_name(node.name)
+  @names.declare(node.name, :node(@nodes.size))
   proof lifelines.later_node_changes_nothing(@nodes, node)
-  @names[node.name] = :node(@nodes.size)
   @nodes.push(node)
 }
 
 fn Draft.add_device(edit self, name: Str, draw: Str, cords: Cords) {
   device = Device { name, draw: @draw(draw), cords }
-  @check_name(name)
+  @names.declare(name, :device(@devices.size))
 
   // No load is ever above the total draw, so this keeps the audit's sums from overflowing.
   @total_draw += device.draw.scaled(@voltage)
@@ -220,14 +216,13 @@ fn Draft.add_device(edit self, name: Str, draw: Str, cords: Cords) {
     fail Problem.too_much_draw
   }
 
-  @names[name] = :device(@devices.size)
   @devices.push(device)
 }
 
 // No later line can rewire a device, so this is the place to check that it really can go dark.
 fn Draft.add_sign_off(edit self, name: Str, top_name: Str) {
-  some(:device(id)) = @look_up(name) else fail Problem.unknown_device(name)
-  top = @source(top_name)
+  id = @names.device_or_fail(name)
+  top = @names.node_or_fail(top_name)
   if @devices[id].accepted_up_to is not none { fail Problem.accepted_twice(name) }
 
   @lifelines.catch_up(@nodes)
@@ -241,40 +236,6 @@ fn Draft.add_sign_off(edit self, name: Str, top_name: Str) {
   @devices[id].accepted_up_to = top
 }
 
-fn Draft.check_name(self, name: Str) {
-  if not ascii.is_printable(name) {
-    check_visible(name)
-    if name.chars.any(char => char.is_unsafe_to_print()) { fail Problem.unprintable_name }
-  }
-
-  if @names.has(name) { fail Problem.name_taken(name) }
-}
-
-// A name that's found was checked when it was declared.
-fn Draft.look_up(self, name: Str) -> Named? {
-  if @names.get(name) is some(named) { return named }
-  check_visible(name)
-  none
-}
-
-fn check_visible(name: Str) {
-  claim fails == syntax.has_invisible_char(name)
-
-  for char in name.chars {
-    if is_invisible(char) { fail Problem.invisible_char(made_visible(name)) }
-  }
-}
-
-// Pasting can leave one of these in a name, which then reads just like another.
-table is_invisible(char: Char) -> Bool {
-  '\u{a0}' or '\u{202f}' or '\u{3000}' => true  // no-break and wide spaces
-  '\u{ad}'                             => true  // the soft hyphen
-  '\u{2000}'..='\u{200f}'              => true  // more spaces, joiners and direction marks
-  '\u{205f}'..='\u{206f}'              => true
-  '\u{feff}'                           => true  // the byte-order mark
-  else                                 => false
-}
-
 // Neither "VA" nor "w" is a unit here, but each shows which message will help.
 fn Draft.draw(self, text: Str) -> Draw {
   if text.bytes is [.., 'V' | 'v', 'A' | 'a'] { fail Problem.in_volt_amps(text) }
@@ -284,14 +245,9 @@ fn Draft.draw(self, text: Str) -> Draw {
   :watts(watts)
 }
 
-fn Draft.source(self, name: Str) -> NodeId {
-  some(:node(node)) = @look_up(name) else fail Problem.unknown_source(name)
-  node
-}
-
 // A cord that went straight to a feed would have a load that no breaker is checked for.
 fn Draft.outlet(self, name: Str) -> NodeId {
-  node = @source(name)
+  node = @names.node_or_fail(name)
   if @nodes[node].breaker is none { fail Problem.plugged_into_feed(name) }
   node
 }
@@ -303,17 +259,3 @@ fn Draft.finish(take self) -> Room {
 }
 
 fn milliamps(text: Str) -> Milliamps { current.parse(text) else fail Problem.bad_current(text) }
-
-// Writes each invisible character like <U+200B>, so that it can be found and deleted.
-fn made_visible(name: Str) -> Text {
-  var shown = ""
-  for char in name.chars {
-    if is_invisible(char) {
-      shown.add("<U+{Int(char).hex(4).upper_ascii()}>")
-    } else {
-      shown.push_char(char)
-    }
-  }
-
-  shown
-}
