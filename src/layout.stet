@@ -1,11 +1,9 @@
 // Reads the files that describe a room. README.md gives the format.
-import ./current { Draw, Milliamps, Percent, Scaled, Volts }
-import ./lifelines { Lifelines }
+import ./draft { Draft, still_matches }
 import ./lines
-import ./mistakes { Mistake, Place, Problem, Statement }
-import ./names { Names }
-import ./room { Breaker, Cords, Device, Node, NodeId, Room }
-import ./syntax { Words }
+import ./mistakes { Mistake, Place }
+import ./room { Room }
+import ./syntax
 
 // Reads the files in order, as the lines of one room. Fails at the first mistake, since a verdict
 // on part of a room would be misleading.
@@ -34,7 +32,7 @@ pub fn parse(files: [List<u8>]) -> Room {
     }
   }
 
-  var draft = Draft {}
+  var draft = Draft()
   for at, file in files {
     // The draft is the room that the lines so far describe.
     invariant draft.matches(syntax.statements_in(files[..at]))
@@ -62,200 +60,3 @@ pub fn parse(files: [List<u8>]) -> Room {
 
   draft.finish() catch problem { fail Mistake { place: none, problem } }
 }
-
-// The part of a room that has been read so far.
-type Draft {
-  continuous: Percent? = none,
-  voltage: Volts? = none,
-  nodes: List<Node> = [],
-  devices: List<Device> = [],
-  names: Names = Names(),
-  total_draw: Scaled = 0,
-  lifelines: Lifelines = Lifelines(),  // Only an `accept` line brings these up to date.
-}
-  claim every id, node in @nodes { @names.declared.get(node.name) == :node(id) }
-  claim every id, device in @devices { @names.declared.get(device.name) == :device(id) }
-  claim @devices.all_distinct(device => device.name)
-  claim every name, named in @names.declared {
-    match named {
-      :node(id) => syntax.names(@nodes, name, id)
-      :device(id) => id < @devices.size and @devices[id].name == name
-    }
-  }
-  claim @lifelines.are_true_of(@nodes)
-  claim every device in @devices { not device.has_stale_sign_off(@nodes) }
-  claim every device in @devices { device.draw is :milliamps(_) or @voltage is not none }
-
-spec fn Draft.matches(self, statements: [Words]) -> Bool {
-  syntax.match_up(statements, @continuous, @voltage, @nodes, @devices)
-}
-
-// Says that this is `before` with what one statement adds, and no other change.
-spec fn Draft.follows(self, before: Draft, statement: Words) -> Bool {
-  has_continuous = if syntax.begins(statement, "continuous") {
-    before.continuous is none
-      and @continuous is some(percent)
-      and syntax.states_continuous(statement, percent)
-  } else {
-    @continuous == before.continuous
-  }
-
-  has_voltage = if syntax.begins(statement, "voltage") {
-    before.voltage is none and @voltage is some(volts) and syntax.states_voltage(statement, volts)
-  } else {
-    @voltage == before.voltage
-  }
-
-  has_nodes = if syntax.begins(statement, "feeds") {
-    before.nodes.is_empty() and @nodes.size == 2 and syntax.states_feeds(statement, @nodes)
-  } else if syntax.is_breaker_or_switch(statement) {
-    @nodes.last() is some(node)
-      and @nodes == before.nodes + [node]
-      and syntax.states_breaker(statement, before.nodes, node)
-  } else {
-    @nodes == before.nodes
-  }
-
-  has_devices = if syntax.begins(statement, "device") {
-    @devices.last() is some(device)
-      and @devices == before.devices + [device]
-      and syntax.states_device(statement, @nodes, device)
-      and device.accepted_up_to is none
-  } else if syntax.begins(statement, "accept") {
-    any id, device in @devices {
-      @devices == before.devices.with_item_at(id, device)
-        and before.devices.get(id) == Device { ..device, accepted_up_to: none }
-        and syntax.states_sign_off(statement, @nodes, device)
-    }
-  } else {
-    @devices == before.devices
-  }
-
-  syntax.is_known(statement) and has_continuous and has_voltage and has_nodes and has_devices
-}
-
-proof fn still_matches(before: Draft, after: Draft, statements: [Words], statement: Words) {
-  require before.matches(statements) and after.follows(before, statement)
-  claim after.matches(statements + [statement])
-}
-
-fn Draft.add_line(edit self, line: [u8]) {
-  claim if succeeds {
-    syntax.is_one_line(line) and @follows(old self, syntax.words(line))
-  }
-
-  match lines.read_words(line) {
-    [] => {}
-    ["continuous", percent] => @set_continuous(percent)
-    ["voltage", volts] => @set_voltage(volts)
-    ["feeds", first, second] => @add_feeds(first, second)
-    ["breaker", name, rating, "from", parent] => @add_breaker(name, rating, parent)
-    ["transfer", name, rating, "from", preferred, backup] => {
-      @add_switch(name, rating, preferred, backup)
-    }
-    ["device", name, draw, "on", only] => @add_device(name, draw, :single(@outlet(only)))
-    ["device", name, draw, "on", first, second] => {
-      @add_device(name, draw, :dual(@outlet(first), @outlet(second)))
-    }
-    ["accept", device, "up", "to", top] => @add_sign_off(device, top)
-    [keyword, ..] => {
-      statement = Statement.from_name(keyword) else fail Problem.unknown_statement(keyword)
-      fail Problem.malformed(statement)
-    }
-  }
-}
-
-fn Draft.set_continuous(edit self, percent: Str) {
-  if @continuous is not none { fail Problem.repeated(:continuous) }
-  continuous = current.parse_percent(percent) else fail Problem.bad_percent(percent)
-  @continuous = continuous
-}
-
-fn Draft.set_voltage(edit self, text: Str) {
-  if @voltage is not none { fail Problem.repeated(:voltage) }
-  volts = current.parse_volts(text) else fail Problem.bad_voltage(text)
-  @voltage = volts
-  @total_draw *= volts  // The scale has been 1 until now.
-}
-
-// A breaker needs a parent, so nothing can be in `nodes` before the feeds are.
-fn Draft.add_feeds(edit self, first: Str, second: Str) {
-  if not @nodes.is_empty() { fail Problem.repeated(:feeds) }
-  @add_node(Node { name: first })
-  @add_node(Node { name: second })
-}
-
-fn Draft.add_breaker(edit self, name: Str, rating: Str, parent: Str) {
-  breaker = Breaker { rating: milliamps(rating), parent: @names.node_or_fail(parent) }
-  @add_node(Node { name, breaker })
-}
-
-fn Draft.add_switch(edit self, name: Str, rating: Str, preferred: Str, backup: Str) {
-  breaker = Breaker {
-    rating: milliamps(rating),
-    parent: @names.node_or_fail(preferred),
-    backup: @names.node_or_fail(backup),
-  }
-
-  @add_node(Node { name, breaker })
-}
-
-fn Draft.add_node(edit self, take node: Node) {
-  @names.declare(node.name, :node(@nodes.size))
-  proof lifelines.later_node_changes_nothing(@nodes, node)
-  @nodes.push(node)
-}
-
-fn Draft.add_device(edit self, name: Str, draw: Str, cords: Cords) {
-  device = Device { name, draw: @draw(draw), cords }
-  @names.declare(name, :device(@devices.size))
-
-  // No load is ever above the total draw, so this keeps the audit's sums from overflowing.
-  @total_draw += device.draw.scaled(@voltage)
-  if @total_draw > i128(current.max_milliamps) * current.scale(@voltage) {
-    fail Problem.too_much_draw
-  }
-
-  @devices.push(device)
-}
-
-// No later line can rewire a device, so this is the place to check that it really can go dark.
-fn Draft.add_sign_off(edit self, name: Str, top_name: Str) {
-  id = @names.device_or_fail(name)
-  top = @names.node_or_fail(top_name)
-  if @devices[id].accepted_up_to is not none { fail Problem.accepted_twice(name) }
-
-  @lifelines.catch_up(@nodes)
-  goes_dark = match @devices[id].cords {
-    :single(only) => @lifelines.cuts_off(@nodes, top, only)
-    :dual(first, second) =>
-      @lifelines.cuts_off(@nodes, top, first) and @lifelines.cuts_off(@nodes, top, second)
-  }
-
-  if not goes_dark { fail Problem.stale_sign_off(name, top_name) }
-  @devices[id].accepted_up_to = top
-}
-
-// Neither "VA" nor "w" is a unit here, but each shows which message will help.
-fn Draft.draw(self, text: Str) -> Draw {
-  if text.bytes is [.., 'V' | 'v', 'A' | 'a'] { fail Problem.in_volt_amps(text) }
-  if not (text.ends_with("W") or text.ends_with("w")) { return :milliamps(milliamps(text)) }
-  watts = current.parse_watts(text) else fail Problem.bad_power(text)
-  if @voltage is none { fail Problem.no_voltage }
-  :watts(watts)
-}
-
-// A cord that went straight to a feed would have a load that no breaker is checked for.
-fn Draft.outlet(self, name: Str) -> NodeId {
-  node = @names.node_or_fail(name)
-  if @nodes[node].breaker is none { fail Problem.plugged_into_feed(name) }
-  node
-}
-
-fn Draft.finish(take self) -> Room {
-  continuous = @continuous else fail Problem.missing(:continuous)
-  if @nodes.is_empty() { fail Problem.missing(:feeds) }
-  Room(continuous, @nodes, @devices, @voltage)
-}
-
-fn milliamps(text: Str) -> Milliamps { current.parse(text) else fail Problem.bad_current(text) }
