@@ -1,31 +1,37 @@
-// These tests run the real main on a simulated machine.
+// These tests run the real main on a simulated machine. The whole reports that they expect are in
+// reports/.
 import server/scenarios { CommandResult, run_command, start_command, write_file }
 import ./samples { Sample }
 
 const example: Str = embed "../examples/room.txt"
+const reports = embed "reports/"
 
 fn with_tool(scene: fn()) {
   scenarios.run(main, autostart: false, files: [("room.txt", example)], scene)
 }
 
+// Runs the command with a room on standard input.
+fn run_on(input: Str) -> CommandResult {
+  var ran = CommandResult {}
+  with_tool(() => { ran = run_command("-", input: input) })
+  ran
+}
+
+fn saved_report(name: Str) -> Text {
+  (_, contents) = reports.first_where(((file, _)) => file == name) else panic("no such report")
+  contents.utf8() else panic("a report is text")
+}
+
+fn passed(report_name: Str) -> CommandResult { CommandResult { stdout: saved_report(report_name) } }
+
+fn failed(report_name: Str) -> CommandResult {
+  CommandResult { exit_code: 1, stdout: saved_report(report_name) }
+}
+
 test "a safe layout exits with 0, from a file or standard input" with scenarios {
-  stdout = """
-    4 breakers and 3 devices. A breaker's limit is 80% of its rating.
-
-    Name       Rating     Limit   Normal     Worst  Headroom  Worst case
-    A               -         -  6.476 A  12.951 A         -  Feed B fails
-    B               -         -  6.476 A  12.951 A         -  Feed A fails
-    panel-a  60.000 A  48.000 A  6.476 A  12.951 A  35.049 A  Feed B fails
-    panel-b  60.000 A  48.000 A  6.476 A  12.951 A  35.049 A  Feed A fails
-    rack1-a  20.000 A  16.000 A  6.476 A  12.951 A   3.049 A  Feed B fails
-    rack1-b  30.000 A  24.000 A  6.476 A  12.951 A  11.049 A  Feed A fails
-
-    PASS: no overloaded breakers and no dark devices, in normal running and 12 single failures.
-
-    """
   with_tool(() => {
-    expect run_command("room.txt") == CommandResult { stdout }
-    expect run_command("-", input: example) == CommandResult { stdout }
+    expect run_command("room.txt") == passed("example.txt")
+    expect run_command("-", input: example) == passed("example.txt")
   })
 }
 
@@ -75,7 +81,7 @@ test "a report that can't be written exits with 3" with scenarios {
 }
 
 test "a switch keeps a single cord live, but can fail itself" with scenarios {
-  input = """
+  ran = run_on("""
     continuous 80%
     feeds A B
     breaker rack-a 20A from A
@@ -83,33 +89,13 @@ test "a switch keeps a single cord live, but can fail itself" with scenarios {
     transfer ats 15A from rack-a rack-b
     device web 6A on rack-a rack-b
     device kvm 2A on ats
-    """
-  stdout = """
-    2 breakers, 1 transfer switch and 2 devices. A breaker's limit is 80% of its rating.
-
-    Name      Rating     Limit   Normal    Worst  Headroom  Worst case
-    A              -         -  5.000 A  8.000 A         -  Feed B fails
-    B              -         -  3.000 A  8.000 A         -  Feed A fails
-    rack-a  20.000 A  16.000 A  5.000 A  8.000 A   8.000 A  Feed B fails
-    rack-b  20.000 A  16.000 A  3.000 A  8.000 A   8.000 A  Feed A fails
-    ats     15.000 A  12.000 A  2.000 A  2.000 A  10.000 A  Normal running
-
-    Transfer switch ats fails:
-      DARK      kvm
-
-    Power supply 1 of kvm fails:
-      DARK      kvm
-
-    FAIL: 0 overloaded breakers and 1 dark device, in normal running and 8 single failures.
-
-    """
-  with_tool(() => {
-    expect run_command("-", input: input) == CommandResult { exit_code: 1, stdout }
-  })
+    """)
+  expect ran.stdout.contains("Transfer switch ats fails:\n  DARK      kvm\n")
+  expect ran == failed("switch-fails.txt")
 }
 
 test "a switch can be overloaded, and supply breakers and other switches" with scenarios {
-  input = """
+  ran = run_on("""
     continuous 80%
     feeds A B
     transfer sts 10A from A B
@@ -118,34 +104,13 @@ test "a switch can be overloaded, and supply breakers and other switches" with s
     transfer ats 20A from rack-b pdu
     device db 5001mA on pdu rack-b
     device nas 3A on ats pdu
-    """
-  stdout = """
-    2 breakers, 2 transfer switches and 2 devices. A breaker's limit is 80% of its rating.
-
-    Name      Rating     Limit   Normal    Worst  Headroom  Worst case
-    A              -         -  4.001 A  8.001 A         -  Feed B fails
-    B              -         -  4.001 A  8.001 A         -  Feed A fails
-    sts     10.000 A   8.000 A  4.001 A  8.001 A  -0.001 A  Feed B fails
-    pdu     20.000 A  16.000 A  4.001 A  8.001 A   7.999 A  Feed B fails
-    rack-b  20.000 A  16.000 A  4.001 A  8.001 A   7.999 A  Transfer switch sts fails
-    ats     20.000 A  16.000 A  1.500 A  3.000 A  13.000 A  Transfer switch sts fails
-
-    Feed B fails:
-      OVERLOAD  sts carries 8.001 A, 0.001 A over its limit
-
-    Breaker rack-b fails:
-      OVERLOAD  sts carries 8.001 A, 0.001 A over its limit
-
-    FAIL: 1 overloaded breaker and 0 dark devices, in normal running and 10 single failures.
-
-    """
-  with_tool(() => {
-    expect run_command("-", input: input) == CommandResult { exit_code: 1, stdout }
-  })
+    """)
+  expect ran.stdout.contains("Feed B fails:\n  OVERLOAD  sts carries 8.001 A")
+  expect ran == failed("switch-overloaded.txt")
 }
 
 test "a room passes once its blackouts are accepted" with scenarios {
-  input = """
+  ran = run_on("""
     continuous 80%
     feeds A B
     breaker rack-a 20A from A
@@ -156,31 +121,13 @@ test "a room passes once its blackouts are accepted" with scenarios {
     device mgmt 250mA on rack-b
     accept mgmt up to B
     accept kvm up to ats
-    """
-  stdout = """
-    2 breakers, 1 transfer switch and 3 devices. A breaker's limit is 80% of its rating.
-
-    Name      Rating     Limit   Normal    Worst  Headroom  Worst case
-    A              -         -  5.000 A  8.000 A         -  Feed B fails
-    B              -         -  3.250 A  8.250 A         -  Feed A fails
-    rack-a  20.000 A  16.000 A  5.000 A  8.000 A   8.000 A  Feed B fails
-    rack-b  20.000 A  16.000 A  3.250 A  8.250 A   7.750 A  Feed A fails
-    ats     15.000 A  12.000 A  2.000 A  2.000 A  10.000 A  Normal running
-
-    Accepted risks:
-      ACCEPTED  kvm goes dark in 2 failures, up to ats
-      ACCEPTED  mgmt goes dark in 3 failures, up to B
-
-    PASS: no overloaded breakers and no dark devices, apart from 2 accepted risks, in normal running and 9 single failures.
-
-    """
-  with_tool(() => {
-    expect run_command("-", input: input) == CommandResult { stdout }
-  })
+    """)
+  expect ran.stdout.contains("  ACCEPTED  mgmt goes dark in 3 failures, up to B\n")
+  expect ran == passed("sign-offs.txt")
 }
 
 test "an accepted risk hides no overload" with scenarios {
-  input = """
+  ran = run_on("""
     continuous 80%
     feeds A B
     breaker rack-a 30A from A
@@ -189,36 +136,13 @@ test "an accepted risk hides no overload" with scenarios {
     device web 12A on rack-a rack-b
     device tape 4001mA on ats
     accept tape up to ats
-    """
-  stdout = """
-    2 breakers, 1 transfer switch and 2 devices. A breaker's limit is 80% of its rating.
-
-    Name      Rating     Limit    Normal     Worst  Headroom  Worst case
-    A              -         -  10.001 A  16.001 A         -  Feed B fails
-    B              -         -   6.000 A  16.001 A         -  Feed A fails
-    rack-a  30.000 A  24.000 A  10.001 A  16.001 A   7.999 A  Feed B fails
-    rack-b  20.000 A  16.000 A   6.000 A  16.001 A  -0.001 A  Feed A fails
-    ats     15.000 A  12.000 A   4.001 A   4.001 A   7.999 A  Normal running
-
-    Feed A fails:
-      OVERLOAD  rack-b carries 16.001 A, 0.001 A over its limit
-
-    Breaker rack-a fails:
-      OVERLOAD  rack-b carries 16.001 A, 0.001 A over its limit
-
-    Accepted risks:
-      ACCEPTED  tape goes dark in 2 failures, up to ats
-
-    FAIL: 1 overloaded breaker and 0 dark devices, apart from 1 accepted risk, in normal running and 8 single failures.
-
-    """
-  with_tool(() => {
-    expect run_command("-", input: input) == CommandResult { exit_code: 1, stdout }
-  })
+    """)
+  expect ran.stdout.contains("Feed A fails:\n  OVERLOAD  rack-b carries 16.001 A")
+  expect ran == failed("sign-off-and-overload.txt")
 }
 
 test "a blackout above the sign-off still fails the layout" with scenarios {
-  input = """
+  ran = run_on("""
     continuous 80%
     feeds A B
     breaker panel-a 60A from A
@@ -229,35 +153,9 @@ test "a blackout above the sign-off still fails the layout" with scenarios {
     accept kvm up to ats
     device fw 1A on ats
     accept fw up to panel-a
-    """
-  stdout = """
-    3 breakers, 1 transfer switch and 2 devices. A breaker's limit is 80% of its rating.
-
-    Name       Rating     Limit   Normal    Worst  Headroom  Worst case
-    A               -         -  3.000 A  3.000 A         -  Normal running
-    B               -         -  0.000 A  0.000 A         -  Normal running
-    panel-a  60.000 A  48.000 A  3.000 A  3.000 A  45.000 A  Normal running
-    rack1-a  20.000 A  16.000 A  3.000 A  3.000 A  13.000 A  Normal running
-    rack2-a  20.000 A  16.000 A  0.000 A  3.000 A  13.000 A  Breaker rack1-a fails
-    ats      15.000 A  12.000 A  3.000 A  3.000 A   9.000 A  Normal running
-
-    Feed A fails:
-      DARK      kvm
-      DARK      fw
-
-    Breaker panel-a fails:
-      DARK      kvm
-
-    Accepted risks:
-      ACCEPTED  kvm goes dark in 2 failures, up to ats
-      ACCEPTED  fw goes dark in 3 failures, up to panel-a
-
-    FAIL: 0 overloaded breakers and 2 dark devices, apart from 2 accepted risks, in normal running and 8 single failures.
-
-    """
-  with_tool(() => {
-    expect run_command("-", input: input) == CommandResult { exit_code: 1, stdout }
-  })
+    """)
+  expect ran.stdout.contains("Breaker panel-a fails:\n  DARK      kvm\n\n")
+  expect ran == failed("above-the-sign-off.txt")
 }
 
 test "a stale or second sign-off, or a switch with one input, gets no verdict" with scenarios {
@@ -285,7 +183,7 @@ test "a stale or second sign-off, or a switch with one input, gets no verdict" w
 }
 
 test "a draw can be in watts or kilowatts" with scenarios {
-  input = """
+  ran = run_on("""
     voltage 208V
     continuous 80%
     feeds A B
@@ -293,26 +191,13 @@ test "a draw can be in watts or kilowatts" with scenarios {
     breaker b 20A from B
     device web 520W on a b
     device db 1.04kW on a b
-    """
-  stdout = """
-    2 breakers and 2 devices. A breaker's limit is 80% of its rating.
-
-    Name    Rating     Limit   Normal    Worst  Headroom  Worst case
-    A            -         -  3.750 A  7.500 A         -  Feed B fails
-    B            -         -  3.750 A  7.500 A         -  Feed A fails
-    a     20.000 A  16.000 A  3.750 A  7.500 A   8.500 A  Feed B fails
-    b     20.000 A  16.000 A  3.750 A  7.500 A   8.500 A  Feed A fails
-
-    PASS: no overloaded breakers and no dark devices, in normal running and 8 single failures.
-
-    """
-  with_tool(() => {
-    expect run_command("-", input: input) == CommandResult { stdout }
-  })
+    """)
+  expect ran.stdout.contains("a     20.000 A  16.000 A  3.750 A  7.500 A")
+  expect ran == passed("watts.txt")
 }
 
 test "a file can mix draws in amps and watts" with scenarios {
-  input = """
+  ran = run_on("""
     continuous 80%
     feeds A B
     breaker a 20A from A
@@ -321,38 +206,13 @@ test "a file can mix draws in amps and watts" with scenarios {
     voltage 240V  # measured at the rack
     device gpu 3kW on a b
     device blank 0W on a b
-    """
-  stdout = """
-    2 breakers and 3 devices. A breaker's limit is 80% of its rating.
-
-    Name    Rating     Limit   Normal     Worst  Headroom  Worst case
-    A            -         -  9.250 A  18.500 A         -  Feed B fails
-    B            -         -  9.250 A  18.500 A         -  Feed A fails
-    a     20.000 A  16.000 A  9.250 A  18.500 A  -2.500 A  Feed B fails
-    b     20.000 A  16.000 A  9.250 A  18.500 A  -2.500 A  Feed A fails
-
-    Feed A fails:
-      OVERLOAD  b carries 18.500 A, 2.500 A over its limit
-
-    Feed B fails:
-      OVERLOAD  a carries 18.500 A, 2.500 A over its limit
-
-    Breaker a fails:
-      OVERLOAD  b carries 18.500 A, 2.500 A over its limit
-
-    Breaker b fails:
-      OVERLOAD  a carries 18.500 A, 2.500 A over its limit
-
-    FAIL: 2 overloaded breakers and 0 dark devices, in normal running and 10 single failures.
-
-    """
-  with_tool(() => {
-    expect run_command("-", input: input) == CommandResult { exit_code: 1, stdout }
-  })
+    """)
+  expect ran.stdout.contains("OVERLOAD  a carries 18.500 A")
+  expect ran == failed("amps-and-watts.txt")
 }
 
 test "a draw in watts moves with its switch" with scenarios {
-  input = """
+  ran = run_on("""
     continuous 80%
     voltage 120V
     feeds A B
@@ -362,52 +222,22 @@ test "a draw in watts moves with its switch" with scenarios {
     device web 600W on a b
     device kvm 60W on ats
     accept kvm up to ats
-    """
-  stdout = """
-    2 breakers, 1 transfer switch and 2 devices. A breaker's limit is 80% of its rating.
-
-    Name    Rating     Limit   Normal    Worst  Headroom  Worst case
-    A            -         -  3.000 A  5.500 A         -  Feed B fails
-    B            -         -  2.500 A  5.500 A         -  Feed A fails
-    a     20.000 A  16.000 A  3.000 A  5.500 A  10.500 A  Feed B fails
-    b     20.000 A  16.000 A  2.500 A  5.500 A  10.500 A  Feed A fails
-    ats   15.000 A  12.000 A  0.500 A  0.500 A  11.500 A  Normal running
-
-    Accepted risks:
-      ACCEPTED  kvm goes dark in 2 failures, up to ats
-
-    PASS: no overloaded breakers and no dark devices, apart from 1 accepted risk, in normal running and 8 single failures.
-
-    """
-  with_tool(() => {
-    expect run_command("-", input: input) == CommandResult { stdout }
-  })
+    """)
+  expect ran.stdout.contains("b     20.000 A  16.000 A  2.500 A  5.500 A")
+  expect ran == passed("watts-on-a-switch.txt")
 }
 
 test "a voltage has no effect on a draw in amps" with scenarios {
-  input = """
+  ran = run_on("""
     voltage 1000V
     continuous 80%
     feeds A B
     breaker a 20A from A
     breaker b 20A from B
     device web 2500mA on a b
-    """
-  stdout = """
-    2 breakers and 1 device. A breaker's limit is 80% of its rating.
-
-    Name    Rating     Limit   Normal    Worst  Headroom  Worst case
-    A            -         -  1.250 A  2.500 A         -  Feed B fails
-    B            -         -  1.250 A  2.500 A         -  Feed A fails
-    a     20.000 A  16.000 A  1.250 A  2.500 A  13.500 A  Feed B fails
-    b     20.000 A  16.000 A  1.250 A  2.500 A  13.500 A  Feed A fails
-
-    PASS: no overloaded breakers and no dark devices, in normal running and 6 single failures.
-
-    """
-  with_tool(() => {
-    expect run_command("-", input: input) == CommandResult { stdout }
-  })
+    """)
+  expect ran.stdout.contains("a     20.000 A  16.000 A  1.250 A  2.500 A")
+  expect ran == passed("voltage-and-amps.txt")
 }
 
 test "a late, second or zero voltage, or a rating in watts, gets no verdict" with scenarios {
@@ -471,33 +301,10 @@ const gpu = "device gpu 4A on rack1-a rack1-b\n"
 
 test "new equipment in its own file is audited, even after a comment with no line feed"
     with scenarios {
-  stdout = """
-    4 breakers and 4 devices. A breaker's limit is 80% of its rating.
-
-    Name       Rating     Limit   Normal     Worst  Headroom  Worst case
-    A               -         -  8.476 A  16.951 A         -  Feed B fails
-    B               -         -  8.476 A  16.951 A         -  Feed A fails
-    panel-a  60.000 A  48.000 A  8.476 A  16.951 A  31.049 A  Feed B fails
-    panel-b  60.000 A  48.000 A  8.476 A  16.951 A  31.049 A  Feed A fails
-    rack1-a  20.000 A  16.000 A  8.476 A  16.951 A  -0.951 A  Feed B fails
-    rack1-b  30.000 A  24.000 A  8.476 A  16.951 A   7.049 A  Feed A fails
-
-    Feed B fails:
-      OVERLOAD  rack1-a carries 16.951 A, 0.951 A over its limit
-
-    Breaker panel-b fails:
-      OVERLOAD  rack1-a carries 16.951 A, 0.951 A over its limit
-
-    Breaker rack1-b fails:
-      OVERLOAD  rack1-a carries 16.951 A, 0.951 A over its limit
-
-    FAIL: 1 overloaded breaker and 0 dark devices, in normal running and 14 single failures.
-
-    """
   with_tool(() => {
     write_file("room.txt", "{example.trim_end()} # core")
     write_file("rack=7.txt", gpu)
-    expect run_command("room.txt rack=7.txt") == CommandResult { exit_code: 1, stdout }
+    expect run_command("room.txt rack=7.txt") == failed("example-with-gpu.txt")
   })
 }
 
@@ -513,29 +320,12 @@ test "a mistyped file is named, and there's no verdict" with scenarios {
 
 test "one of several files may be standard input, be empty or have a byte-order mark"
     with scenarios {
-  stdout = """
-    4 breakers and 4 devices. A breaker's limit is 80% of its rating.
-
-    Name       Rating     Limit   Normal     Worst  Headroom  Worst case
-    A               -         -  6.476 A  12.951 A         -  Feed B fails
-    B               -         -  6.726 A  13.201 A         -  Feed A fails
-    panel-a  60.000 A  48.000 A  6.476 A  12.951 A  35.049 A  Feed B fails
-    panel-b  60.000 A  48.000 A  6.726 A  13.201 A  34.799 A  Feed A fails
-    rack1-a  20.000 A  16.000 A  6.476 A  12.951 A   3.049 A  Feed B fails
-    rack1-b  30.000 A  24.000 A  6.726 A  13.201 A  10.799 A  Feed A fails
-
-    Accepted risks:
-      ACCEPTED  mgmt goes dark in 4 failures, up to B
-
-    PASS: no overloaded breakers and no dark devices, apart from 1 accepted risk, in normal running and 13 single failures.
-
-    """
   with_tool(() => {
     write_file("room.txt", example + "voltage 208V\n")
     write_file("empty.txt", "")
     write_file("signed.txt", "\u{feff}accept mgmt up to B # rack\u{a0}1\u{200b}\r\n")
     expect run_command("room.txt - empty.txt signed.txt", input: "device mgmt 52W on rack1-b")
-      == CommandResult { stdout }
+      == passed("example-with-sign-off.txt")
   })
 }
 

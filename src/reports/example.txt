@@ -1,0 +1,11 @@
+4 breakers and 3 devices. A breaker's limit is 80% of its rating.
+
+Name       Rating     Limit   Normal     Worst  Headroom  Worst case
+A               -         -  6.476 A  12.951 A         -  Feed B fails
+B               -         -  6.476 A  12.951 A         -  Feed A fails
+panel-a  60.000 A  48.000 A  6.476 A  12.951 A  35.049 A  Feed B fails
+panel-b  60.000 A  48.000 A  6.476 A  12.951 A  35.049 A  Feed A fails
+rack1-a  20.000 A  16.000 A  6.476 A  12.951 A   3.049 A  Feed B fails
+rack1-b  30.000 A  24.000 A  6.476 A  12.951 A  11.049 A  Feed A fails
+
+PASS: no overloaded breakers and no dark devices, in normal running and 12 single failures.
