@@ -1,10 +1,15 @@
 // These tests run the real main on a simulated machine. The whole reports that they expect are in
-// reports/.
+// reports/, and the words of each mistake's message are in mistakes.tests.
 import server/scenarios { CommandResult, run_command, start_command, write_file }
+import ./fixtures { two_strips }
+import ./mistakes { Mistake, Problem }
 import ./samples { Sample }
 
 const example: Str = embed "../examples/room.txt"
 const reports = embed "reports/"
+
+const two_racks =
+  "continuous 80%\nfeeds A B\nbreaker rack-a 20A from A\nbreaker rack-b 20A from B\n"
 
 fn with_tool(scene: fn()) {
   scenarios.run(main, autostart: false, files: [("room.txt", example)], scene)
@@ -26,6 +31,14 @@ fn passed(report_name: Str) -> CommandResult { CommandResult { stdout: saved_rep
 
 fn failed(report_name: Str) -> CommandResult {
   CommandResult { exit_code: 1, stdout: saved_report(report_name) }
+}
+
+fn no_verdict(message: Str) -> CommandResult {
+  CommandResult { exit_code: 2, stderr: "rack-audit: {message}\n" }
+}
+
+fn refused(place: Str, take problem: Problem) -> CommandResult {
+  no_verdict("{place}: {Mistake { place: none, problem }.message([])}")
 }
 
 test "a safe layout exits with 0, from a file or standard input" with scenarios {
@@ -53,13 +66,9 @@ test "an unsafe layout exits with 1" with scenarios {
 
 test "bad input exits with 2, and gets no verdict" with scenarios {
   with_tool(() => {
-    expect run_command("-", input: example + "device new 1A on rack1-a rack9-b") == CommandResult {
-      exit_code: 2,
-      stderr: "rack-audit: line 13: no feed, breaker or transfer switch named `rack9-b` comes before this line\n",
-    }
-
-    expect run_command("x")
-      == CommandResult { exit_code: 2, stderr: "rack-audit: \"x\": no such file or folder\n" }
+    expect run_command("-", input: example + "device new 1A on rack1-a rack9-b")
+      == refused("line 13", :unknown_source("rack9-b"))
+    expect run_command("x") == no_verdict("\"x\": no such file or folder")
     expect run_command("").exit_code == 2
   })
 }
@@ -158,28 +167,19 @@ test "a blackout above the sign-off still fails the layout" with scenarios {
   expect ran == failed("above-the-sign-off.txt")
 }
 
-test "a stale or second sign-off, or a switch with one input, gets no verdict" with scenarios {
-  start = "continuous 80%\nfeeds A B\nbreaker rack-a 20A from A\nbreaker rack-b 20A from B\n"
-  cases: List<(Text, Text)> = [
-    (
-      "transfer ats 15A from rack-a rack-b\ndevice kvm 2A on ats\naccept kvm up to A\n",
-      "line 7: `kvm` doesn't go dark when `A` fails, so there's no such risk to accept",
-    ),
-    (
-      "device mgmt 250mA on rack-a\naccept mgmt up to rack-a\n\naccept mgmt up to A\n",
-      "line 8: there's already an `accept` line for `mgmt`",
-    ),
-    (
-      "transfer ats 15A from rack-a\ndevice kvm 2A on ats\n",
-      "line 5: expected `transfer NAME RATING from PREFERRED BACKUP`",
-    ),
-  ]
-  with_tool(() => {
-    for (rest, message) in cases {
-      expect run_command("-", input: start + rest)
-        == CommandResult { exit_code: 2, stderr: "rack-audit: {message}\n" }
-    }
-  })
+test "a switch with one input gets no verdict" with scenarios {
+  expect run_on(two_racks + "transfer ats 15A from rack-a\ndevice kvm 2A on ats\n")
+    == refused("line 5", :malformed(:transfer))
+}
+
+test "a stale sign-off gets no verdict" with scenarios {
+  stale = "transfer ats 15A from rack-a rack-b\ndevice kvm 2A on ats\naccept kvm up to A\n"
+  expect run_on(two_racks + stale) == refused("line 7", :stale_sign_off("kvm", "A"))
+}
+
+test "a second sign-off gets no verdict" with scenarios {
+  twice = "device mgmt 250mA on rack-a\naccept mgmt up to rack-a\n\naccept mgmt up to A\n"
+  expect run_on(two_racks + twice) == refused("line 8", :accepted_twice("mgmt"))
 }
 
 test "a draw can be in watts or kilowatts" with scenarios {
@@ -241,42 +241,20 @@ test "a voltage has no effect on a draw in amps" with scenarios {
 }
 
 test "a late, second or zero voltage, or a rating in watts, gets no verdict" with scenarios {
-  start = "continuous 80%\nfeeds A B\nbreaker a 20A from A\nbreaker b 20A from B\n"
-  cases: List<(Text, Text)> = [
-    (
-      "{start}device web 520W on a b\nvoltage 208V\n",
-      "line 5: a draw in watts needs a `voltage` line above it",
-    ),
-    (
-      "voltage 208V\n{start}voltage 208V\ndevice web 520W on a b\n",
-      "line 6: there's already a `voltage` line",
-    ),
-    (
-      "voltage 0V\n{start}device web 2A on a b\n",
-      "line 1: `0V` isn't a voltage such as 208V, in whole volts from 1 to 1000",
-    ),
-    (
-      "voltage 200V\n{start}breaker c 4kW from a\n",
-      "line 6: `4kW` isn't a current such as 16A, 1.25A or 1250mA, "
-        + "in whole milliamps from 0 to 4611686018427387903",
-    ),
-  ]
-  with_tool(() => {
-    for (input, message) in cases {
-      expect run_command("-", input: input)
-        == CommandResult { exit_code: 2, stderr: "rack-audit: {message}\n" }
-    }
-  })
+  expect run_on("{two_strips}device web 520W on a b\nvoltage 208V\n")
+    == refused("line 5", :no_voltage)
+  expect run_on("voltage 208V\n{two_strips}voltage 208V\ndevice web 520W on a b\n")
+    == refused("line 6", :repeated(:voltage))
+  expect run_on("voltage 0V\n{two_strips}device web 2A on a b\n")
+    == refused("line 1", :bad_voltage("0V"))
+  expect run_on("voltage 200V\n{two_strips}breaker c 4kW from a\n")
+    == refused("line 6", :bad_current("4kW"))
 }
 
 test "a draw in volt-amps is refused with advice to keep its figure" with scenarios {
   with_tool(() => {
     write_file("room.txt", example + "voltage 208V\ndevice app 700VA on rack1-a rack1-b\n")
-    expect run_command("room.txt") == CommandResult {
-      exit_code: 2,
-      stderr: "rack-audit: line 14: in place of `700VA`, write the volt-amps figure with W or kW "
-        + "as the unit, and not the datasheet's watts\n",
-    }
+    expect run_command("room.txt") == refused("line 14", :in_volt_amps("700VA"))
   })
 }
 
@@ -290,10 +268,7 @@ test "a zero-width space can't make a second breaker with the same name" with sc
   pasted = "breaker rack1-a\u{200b} 20A from panel-a\ndevice gpu 4A on rack1-a\u{200b} rack1-b\n"
   with_tool(() => {
     write_file("room.txt", example + pasted)
-    expect run_command("room.txt") == CommandResult {
-      exit_code: 2,
-      stderr: "rack-audit: line 13: the name `rack1-a<U+200B>` has an invisible character\n",
-    }
+    expect run_command("room.txt") == refused("line 13", :invisible_char("rack1-a<U+200B>"))
   })
 }
 
@@ -311,10 +286,8 @@ test "new equipment in its own file is audited, even after a comment with no lin
 test "a mistyped file is named, and there's no verdict" with scenarios {
   with_tool(() => {
     write_file("gpu.txt", gpu)
-    expect run_command("room.txt gpu-typo.txt") == CommandResult {
-      exit_code: 2,
-      stderr: "rack-audit: \"gpu-typo.txt\": no such file or folder\n",
-    }
+    expect run_command("room.txt gpu-typo.txt")
+      == no_verdict("\"gpu-typo.txt\": no such file or folder")
   })
 }
 
@@ -329,27 +302,28 @@ test "one of several files may be standard input, be empty or have a byte-order 
   })
 }
 
-test "with several files, a mistake has its file's name and its line there" with scenarios {
+// Runs the command where new.txt and standard input each declare `web` again, on their line 2.
+fn run_on_files(arguments: Str) -> CommandResult {
   with_web = gpu + "device web 1A on rack1-a rack1-b\n"
-  cases: List<(Text, Text)> = [
-    ("room.txt new.txt", "new.txt: line 2: the name `web` is already taken"),
-    ("room.txt -", "standard input: line 2: the name `web` is already taken"),
-    ("room.txt gpu.txt gpu.txt", "gpu.txt: line 1: the name `gpu` is already taken"),
-    ("room.txt room.txt", "room.txt: line 2: there's already a `continuous` line"),
-    (
-      "gpu.txt room.txt",
-      "gpu.txt: line 1: no feed, breaker or transfer switch named `rack1-a` comes before this line",
-    ),
-    ("empty.txt empty.txt", "the file needs a line `continuous PERCENT`"),
-  ]
+  write_file("gpu.txt", gpu)
+  write_file("new.txt", with_web)
+  write_file("empty.txt", "")
+  run_command(arguments, input: with_web)
+}
+
+test "with several files, a mistake has its file's name and its line there" with scenarios {
   with_tool(() => {
-    write_file("gpu.txt", gpu)
-    write_file("new.txt", with_web)
-    write_file("empty.txt", "")
-    for (files, message) in cases {
-      expect run_command(files, input: with_web)
-        == CommandResult { exit_code: 2, stderr: "rack-audit: {message}\n" }
-    }
+    expect run_on_files("room.txt new.txt") == refused("new.txt: line 2", :name_taken("web"))
+    expect run_on_files("room.txt -") == refused("standard input: line 2", :name_taken("web"))
+    expect run_on_files("room.txt gpu.txt gpu.txt")
+      == refused("gpu.txt: line 1", :name_taken("gpu"))
+    expect run_on_files("room.txt room.txt") == refused("room.txt: line 2", :repeated(:continuous))
+    expect run_on_files("gpu.txt room.txt")
+      == refused("gpu.txt: line 1", :unknown_source("rack1-a"))
+
+    // Any of the files could have had a missing line, so none is named.
+    expect run_on_files("empty.txt empty.txt")
+      == no_verdict("the file needs a line `continuous PERCENT`")
   })
 }
 
@@ -362,8 +336,7 @@ test "the help shows how to name several files" with scenarios {
 test "standard input can't be named twice" with scenarios {
   files = each("room.txt - -", "- room.txt -", "room.txt - -- -")
   with_tool(() => {
-    expect run_command(files, input: gpu)
-      == CommandResult { exit_code: 2, stderr: "rack-audit: only one FILE can be - (see --help)\n" }
+    expect run_command(files, input: gpu) == no_verdict("only one FILE can be - (see --help)")
   })
 }
 
@@ -426,10 +399,7 @@ test "a wrong line is found in whichever file it is" (sample: Sample, parts: Par
   lines.insert(at, "feeds C")
   with_tool(() => {
     divided = divide(lines, parts)
-    expect divided.run() == CommandResult {
-      exit_code: 2,
-      stderr: "rack-audit: {divided.places[at]}: expected `feeds NAME NAME`\n",
-    }
+    expect divided.run() == refused(divided.places[at], :malformed(:feeds))
   })
 }
 
@@ -447,7 +417,6 @@ test "an unreadable file is named wherever it is, even after a mistake" (
     divided.arguments.insert(Int(position) % (parts.size + 1), "new")
     if is_folder { write_file("new/gpu.txt", gpu) }
     reason = if is_folder { "it's a folder" } else { "no such file or folder" }
-    expect divided.run()
-      == CommandResult { exit_code: 2, stderr: "rack-audit: \"new\": {reason}\n" }
+    expect divided.run() == no_verdict("\"new\": {reason}")
   })
 }
