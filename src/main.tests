@@ -1,12 +1,15 @@
 // These tests run the real main on a simulated machine. The whole reports that they expect are in
 // reports/, and the words of each mistake's message are in mistakes.tests.
 import server/scenarios { CommandResult, run_command, start_command, write_file }
+import ./division { Parts, divide }
 import ./fixtures { two_strips }
 import ./mistakes { Mistake, Problem }
 import ./samples { Sample }
 
 const example: Str = embed "../examples/room.txt"
 const reports = embed "reports/"
+
+const gpu = "device gpu 4A on rack1-a rack1-b\n"
 
 const two_racks =
   "continuous 80%\nfeeds A B\nbreaker rack-a 20A from A\nbreaker rack-b 20A from B\n"
@@ -41,6 +44,8 @@ fn refused(place: Str, take problem: Problem) -> CommandResult {
   no_verdict("{place}: {Mistake { place: none, problem }.message([])}")
 }
 
+// The exit codes
+
 test "a safe layout exits with 0, from a file or standard input" with scenarios {
   with_tool(() => {
     expect run_command("room.txt") == passed("example.txt")
@@ -73,14 +78,6 @@ test "bad input exits with 2, and gets no verdict" with scenarios {
   })
 }
 
-test "the help shows the file's format" with scenarios {
-  with_tool(() => {
-    help = run_command("--help").stdout
-    expect help.contains("breaker pdu-a 20A from A\n")
-    expect help.contains("voltage 208V\n") and help.contains("device db 520W on pdu-a pdu-b\n")
-  })
-}
-
 test "a report that can't be written exits with 3" with scenarios {
   with_tool(() => {
     process = start_command("room.txt")
@@ -88,6 +85,20 @@ test "a report that can't be written exits with 3" with scenarios {
     expect process.wait_for_exit(1m) == 3
   })
 }
+
+// The help
+
+test "the help shows the format, several files and the advice on volt-amps" with scenarios {
+  with_tool(() => {
+    help = run_command("--help").stdout
+    expect help.contains("breaker pdu-a 20A from A\n")
+    expect help.contains("voltage 208V\n") and help.contains("device db 520W on pdu-a pdu-b\n")
+    expect help.contains("rack-audit room.txt gpu.txt\n")
+    expect help.contains("write the volt-amps, with W or kW as the unit")
+  })
+}
+
+// Transfer switches
 
 test "a switch keeps a single cord live, but can fail itself" with scenarios {
   ran = run_on("""
@@ -118,6 +129,13 @@ test "a switch can be overloaded, and supply breakers and other switches" with s
   expect ran == failed("switch-overloaded.txt")
 }
 
+test "a switch with one input gets no verdict" with scenarios {
+  expect run_on(two_racks + "transfer ats 15A from rack-a\ndevice kvm 2A on ats\n")
+    == refused("line 5", :malformed(:transfer))
+}
+
+// Sign-offs
+
 test "a room passes once its blackouts are accepted" with scenarios {
   ran = run_on("""
     continuous 80%
@@ -135,7 +153,7 @@ test "a room passes once its blackouts are accepted" with scenarios {
   expect ran == passed("sign-offs.txt")
 }
 
-test "an accepted risk hides no overload" with scenarios {
+test "a sign-off hides no overload" with scenarios {
   ran = run_on("""
     continuous 80%
     feeds A B
@@ -167,11 +185,6 @@ test "a blackout above the sign-off still fails the layout" with scenarios {
   expect ran == failed("above-the-sign-off.txt")
 }
 
-test "a switch with one input gets no verdict" with scenarios {
-  expect run_on(two_racks + "transfer ats 15A from rack-a\ndevice kvm 2A on ats\n")
-    == refused("line 5", :malformed(:transfer))
-}
-
 test "a stale sign-off gets no verdict" with scenarios {
   stale = "transfer ats 15A from rack-a rack-b\ndevice kvm 2A on ats\naccept kvm up to A\n"
   expect run_on(two_racks + stale) == refused("line 7", :stale_sign_off("kvm", "A"))
@@ -181,6 +194,8 @@ test "a second sign-off gets no verdict" with scenarios {
   twice = "device mgmt 250mA on rack-a\naccept mgmt up to rack-a\n\naccept mgmt up to A\n"
   expect run_on(two_racks + twice) == refused("line 8", :accepted_twice("mgmt"))
 }
+
+// Watts and the voltage
 
 test "a draw can be in watts or kilowatts" with scenarios {
   ran = run_on("""
@@ -258,11 +273,7 @@ test "a draw in volt-amps is refused with advice to keep its figure" with scenar
   })
 }
 
-test "the help says to write the volt-amps" with scenarios {
-  with_tool(() => {
-    expect run_command("--help").stdout.contains("write the volt-amps, with W or kW as the unit")
-  })
-}
+// Names
 
 test "a zero-width space can't make a second breaker with the same name" with scenarios {
   pasted = "breaker rack1-a\u{200b} 20A from panel-a\ndevice gpu 4A on rack1-a\u{200b} rack1-b\n"
@@ -272,7 +283,7 @@ test "a zero-width space can't make a second breaker with the same name" with sc
   })
 }
 
-const gpu = "device gpu 4A on rack1-a rack1-b\n"
+// Several files
 
 test "new equipment in its own file is audited, even after a comment with no line feed"
     with scenarios {
@@ -280,14 +291,6 @@ test "new equipment in its own file is audited, even after a comment with no lin
     write_file("room.txt", "{example.trim_end()} # core")
     write_file("rack=7.txt", gpu)
     expect run_command("room.txt rack=7.txt") == failed("example-with-gpu.txt")
-  })
-}
-
-test "a mistyped file is named, and there's no verdict" with scenarios {
-  with_tool(() => {
-    write_file("gpu.txt", gpu)
-    expect run_command("room.txt gpu-typo.txt")
-      == no_verdict("\"gpu-typo.txt\": no such file or folder")
   })
 }
 
@@ -301,6 +304,27 @@ test "one of several files may be standard input, be empty or have a byte-order 
       == passed("example-with-sign-off.txt")
   })
 }
+
+test "a room gets its report however its lines are divided" (sample: Sample, parts: Parts)
+    with scenarios {
+  described = samples.describe(sample)
+  audited = audit.run(described.room)
+  expected = CommandResult {
+    exit_code: if audited.passes() { 0 } else { 1 },
+    stdout: report.render(described.room, audited),
+  }
+
+  with_tool(() => { expect divide(described.lines, parts).run() == expected })
+}
+
+test "standard input can't be named twice" with scenarios {
+  files = each("room.txt - -", "- room.txt -", "room.txt - -- -")
+  with_tool(() => {
+    expect run_command(files, input: gpu) == no_verdict("only one FILE can be - (see --help)")
+  })
+}
+
+// A mistake in one of several files
 
 // Runs the command where new.txt and standard input each declare `web` again, on their line 2.
 fn run_on_files(arguments: Str) -> CommandResult {
@@ -327,71 +351,6 @@ test "with several files, a mistake has its file's name and its line there" with
   })
 }
 
-test "the help shows how to name several files" with scenarios {
-  with_tool(() => {
-    expect run_command("--help").stdout.contains("rack-audit room.txt gpu.txt\n")
-  })
-}
-
-test "standard input can't be named twice" with scenarios {
-  files = each("room.txt - -", "- room.txt -", "room.txt - -- -")
-  with_tool(() => {
-    expect run_command(files, input: gpu) == no_verdict("only one FILE can be - (see --help)")
-  })
-}
-
-type LineCount = Int where 0 <= it <= 4
-
-// How to write one of the files that a room is divided among.
-data Part { line_count: LineCount, has_mark: Bool, has_last_line_feed: Bool, is_piped: Bool }
-type Parts = List<Part> where 1 <= it.size <= 6
-
-// `places` says where each of the lines went, as a message would.
-data Divided { arguments: List<Text> = [], input: Text = "", places: List<Text> = [] }
-
-// Writes the lines to files. The last part takes all that are left, and the first that's piped is
-// standard input.
-fn divide(lines: [Text], parts: Parts) -> Divided {
-  var divided = Divided {}
-  for at, part in parts {
-    rest = lines[divided.places.size..]
-    taken = if at == parts.size - 1 { rest } else { rest.first_items(part.line_count) }
-    mark = if part.has_mark { "\u{feff}" } else { "" }
-    ending = if part.has_last_line_feed { "\n" } else { "" }
-    contents = "{mark}{taken.join("\n")}{ending}"
-
-    // The names count down, so that sorting them would be noticed.
-    var name = "part{parts.size - at}.txt"
-    if part.is_piped and not divided.arguments.has("-") {
-      name = "standard input"
-      divided.input = contents
-      divided.arguments.push("-")
-    } else {
-      write_file(name, contents)
-      divided.arguments.push(name)
-    }
-
-    prefix = if parts.size > 1 { "{name}: " } else { "" }
-    for line in 1..=taken.size { divided.places.push("{prefix}line {line}") }
-  }
-
-  divided
-}
-
-fn Divided.run(self) -> CommandResult { run_command(@arguments.join(" "), input: @input) }
-
-test "a room gets its report however its lines are divided" (sample: Sample, parts: Parts)
-    with scenarios {
-  described = samples.describe(sample)
-  audited = audit.run(described.room)
-  expected = CommandResult {
-    exit_code: if audited.passes() { 0 } else { 1 },
-    stdout: report.render(described.room, audited),
-  }
-
-  with_tool(() => { expect divide(described.lines, parts).run() == expected })
-}
-
 test "a wrong line is found in whichever file it is" (sample: Sample, parts: Parts, position: u8)
     with scenarios {
   var lines = samples.describe(sample).lines
@@ -400,6 +359,16 @@ test "a wrong line is found in whichever file it is" (sample: Sample, parts: Par
   with_tool(() => {
     divided = divide(lines, parts)
     expect divided.run() == refused(divided.places[at], :malformed(:feeds))
+  })
+}
+
+// An unreadable file among several
+
+test "a mistyped file is named, and there's no verdict" with scenarios {
+  with_tool(() => {
+    write_file("gpu.txt", gpu)
+    expect run_command("room.txt gpu-typo.txt")
+      == no_verdict("\"gpu-typo.txt\": no such file or folder")
   })
 }
 
