@@ -53,6 +53,12 @@ test "a safe layout exits with 0, from a file or standard input" with scenarios 
   })
 }
 
+test "a room with no devices passes" with scenarios {
+  ran = run_on("feeds east west\r\ntransfer sts 0A from west east\r\ncontinuous 100%\r\n")
+  expect ran.stdout.starts_with("0 breakers, 1 transfer switch and 0 devices.")
+  expect ran == passed("no-devices.txt")
+}
+
 table Addition | line: Str                             | counts: Str {
   too_large    | "device new 3.05A on rack1-a rack1-b" | "1 overloaded breaker and 0 dark devices"
   one_sided    | "device new 1A on rack1-b rack1-b"    | "0 overloaded breakers and 1 dark device"
@@ -96,6 +102,28 @@ test "the help shows the format, several files and the advice on volt-amps" with
     expect help.contains("rack-audit room.txt gpu.txt\n")
     expect help.contains("write the volt-amps, with W or kW as the unit")
   })
+}
+
+// Rounding
+
+test "a load rounds up and its limit rounds down before they're compared" with scenarios {
+  // In normal running, 500.5 mA is on a breaker that may carry 500.625 mA.
+  ran = run_on("""
+    continuous 62.5%
+    feeds A B
+    breaker a 801mA from A
+    breaker b 2A from B
+    device web 1001mA on a b
+    """)
+  expect ran.stdout.contains("Normal running:\n  OVERLOAD  a carries 0.501 A, 0.001 A over")
+  expect ran == failed("half-a-milliamp-over.txt")
+}
+
+test "draws in watts are added up before they're rounded" with scenarios {
+  servers = "device x 640W on a b\ndevice y 640W on a b\ndevice z 640W on a b\n"
+  ran = run_on("{two_strips}voltage 120V\n{servers}")
+  expect ran.stdout.contains("a     20.000 A  16.000 A  8.000 A  16.000 A   0.000 A")
+  expect ran == passed("watts-at-the-limit.txt")
 }
 
 // Transfer switches
@@ -166,6 +194,12 @@ test "a sign-off hides no overload" with scenarios {
     """)
   expect ran.stdout.contains("Feed A fails:\n  OVERLOAD  rack-b carries 16.001 A")
   expect ran == failed("sign-off-and-overload.txt")
+}
+
+test "a sign-off hides no overload of its own device's breaker" with scenarios {
+  ran = run_on(two_strips + "device web 16001mA on a a\naccept web up to A\n")
+  expect ran.stdout.contains("Normal running:\n  OVERLOAD  a carries 16.001 A")
+  expect ran == failed("sign-off-and-standing-overload.txt")
 }
 
 test "a blackout above the sign-off still fails the layout" with scenarios {
@@ -273,6 +307,12 @@ test "a draw in volt-amps is refused with advice to keep its figure" with scenar
   })
 }
 
+test "draws in watts count toward the limit on the total draw" with scenarios {
+  large = "device big 4611686018427387902mA on a b\n"
+  expect run_on("{two_strips}{large}voltage 1000V\ndevice x 1W on a b\ndevice y 1W on a b\n")
+    == refused("line 8", :too_much_draw)
+}
+
 // Names
 
 test "a zero-width space can't make a second breaker with the same name" with scenarios {
@@ -281,6 +321,11 @@ test "a zero-width space can't make a second breaker with the same name" with sc
     write_file("room.txt", example + pasted)
     expect run_command("room.txt") == refused("line 13", :invisible_char("rack1-a<U+200B>"))
   })
+}
+
+test "a no-break space is shown where a name is used" with scenarios {
+  expect run_on(two_strips + "device web 1A on a\u{a0} b\n")
+    == refused("line 5", :invisible_char("a<U+00A0>"))
 }
 
 // Several files
@@ -351,6 +396,14 @@ test "with several files, a mistake has its file's name and its line there" with
   })
 }
 
+test "a comment counts toward a mistake's line in standard input" with scenarios {
+  with_tool(() => {
+    write_file("room.txt", two_strips)
+    expect run_command("room.txt -", input: "# new\ndevice gpu 4A on a B\n")
+      == refused("standard input: line 2", :plugged_into_feed("B"))
+  })
+}
+
 test "a wrong line is found in whichever file it is" (sample: Sample, parts: Parts, position: u8)
     with scenarios {
   var lines = samples.describe(sample).lines
@@ -369,6 +422,14 @@ test "a mistyped file is named, and there's no verdict" with scenarios {
     write_file("gpu.txt", gpu)
     expect run_command("room.txt gpu-typo.txt")
       == no_verdict("\"gpu-typo.txt\": no such file or folder")
+  })
+}
+
+test "a missing file is reported ahead of a mistake in an earlier one" with scenarios {
+  with_tool(() => {
+    write_file("room.txt", two_strips + "devise web 1A on a b\n")
+    expect run_command("room.txt absent.txt")
+      == no_verdict("\"absent.txt\": no such file or folder")
   })
 }
 
