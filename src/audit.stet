@@ -1,8 +1,8 @@
 // Tries every single failure, and collects what goes wrong.
 import ./current
-import ./flow { Network, Scenario }
+import ./flow { Network }
 import ./risks
-import ./room { DeviceId, NodeId, Room }
+import ./room { DeviceId, NodeId, Room, Scenario }
 import ./rules
 
 // The loads in this module are in milliamps.

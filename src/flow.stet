@@ -4,10 +4,8 @@
 // stays on its preferred input while that has power. So the loads are added up once, for normal
 // running, and each failure is worked out as a shift from there.
 import ./current { Doubled }
-import ./room { Cord, DeviceId, NodeId, Room, is_undisturbed }
+import ./room { Cord, DeviceId, NodeId, Room, Scenario, is_undisturbed }
 import ./rules
-
-pub type Scenario = normal | node_fails(NodeId) | supply_fails(DeviceId, Cord)
 
 fn is_live(room: Room, scenario: Scenario, device: DeviceId, cord: Cord) -> Bool {
   claim result == rules.is_live(room, scenario, device, cord)

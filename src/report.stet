@@ -3,8 +3,7 @@
 import unicode
 import ./audit { Audit, Finding, Reading }
 import ./current
-import ./flow { Scenario }
-import ./room { NodeId, Room, feed_count }
+import ./room { NodeId, Room, Scenario, feed_count }
 import ./wording
 
 const alignments: List<unicode.Align> = [:left, :right, :right, :right, :right, :right]

@@ -1,7 +1,7 @@
 // Which blackouts an `accept` line excuses.
-import ./flow { Scenario }
+import ./flow
 import ./lifelines { is_cut_off }
-import ./room { DeviceId, NodeId, Room }
+import ./room { DeviceId, NodeId, Room, Scenario }
 import ./rules
 
 pub fn is_accepted(room: Room, scenario: Scenario, device: DeviceId) -> Bool {

@@ -1,5 +1,5 @@
 // A room's wiring: two feeds, the breakers and transfer switches below them, and the devices that
-// plug into those.
+// plug into those. Any one node or power supply can fail.
 import ./current { Draw, Milliamps, Percent, Volts }
 import ./lifelines { Lifelines, is_cut_off }
 
@@ -41,6 +41,9 @@ pub fn Device.outlet(self, cord: Cord) -> NodeId? {
     (:dual(_, outlet), :second) => outlet
   }
 }
+
+// Normal running, or one single failure.
+pub type Scenario = normal | node_fails(NodeId) | supply_fails(DeviceId, Cord)
 
 // The feeds come first, and each breaker comes after its inputs. So there are no loops, and every
 // input leads back to a feed.

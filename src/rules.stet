@@ -1,7 +1,6 @@
 // The spec's rules, stated in the slow and obvious way. None of this runs: the claims in flow and
 // audit say that their answers agree with it.
-import ./flow { Scenario }
-import ./room { Breaker, Cord, Device, DeviceId, NodeId, Room }
+import ./room { Breaker, Cord, Device, DeviceId, NodeId, Room, Scenario }
 
 // Any feed, breaker, transfer switch or power supply in the room can fail.
 pub spec fn can_happen(room: Room, scenario: Scenario) -> Bool {

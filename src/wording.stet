@@ -1,8 +1,7 @@
 // What the report has to say, with each figure taken from the rules and not from the audit. None of
 // this runs: the claims in report say that its text agrees with it.
 import ./audit { Finding }
-import ./flow { Scenario }
-import ./room { Node, Room, feed_count }
+import ./room { Node, Room, Scenario, feed_count }
 import ./rules
 
 pub spec fn amps(milliamps: Int) -> [u8] { fixed_point_text(milliamps, 3) + " A" }
