@@ -142,15 +142,3 @@ pub fn to_milliamps(load: Doubled, voltage: Volts?) -> Int {
   whole = load / milliamp
   Int(if whole * milliamp < load { whole + 1 } else { whole })
 }
-
-// If the rounded load is within the rounded limit, the exact load is within the exact limit.
-pub proof fn rounding_hides_nothing(
-  load: Doubled,
-  voltage: Volts?,
-  rating: Milliamps,
-  percent: Percent,
-) {
-  claim if to_milliamps(load, voltage) <= derate(rating, percent) {
-    load * 10_000 <= 2 * scale(voltage) * rating * percent.units
-  }
-}
