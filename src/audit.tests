@@ -1,4 +1,4 @@
-import ./current { Draw }
+import ./figures { Draw }
 import ./fixtures { room_of, two_strips }
 import ./room { Breaker, Cord, Cords, Device, Node }
 
@@ -180,9 +180,9 @@ type Rating = Int where 0 <= it <= 60
 type Amount = Int where 0 <= it <= 15
 
 test "the audit matches a slow model" (
-  continuous: current.Percent,
+  continuous: figures.Percent,
   breakers: List<(u8, Rating, u8?)>,
-  voltage: current.Volts?,
+  voltage: figures.Volts?,
   plugs: List<(Amount, Bool, u8, u8?)>,
   sign_offs: List<u8?>,
 ) {

@@ -1,5 +1,6 @@
 // Builds a room one line at a time, and refuses a line that doesn't fit what came before.
-import ./current { Draw, Milliamps, Percent, Scaled, Volts }
+import ./current { Scaled }
+import ./figures { Draw, Milliamps, Percent, Volts }
 import ./lifelines { Lifelines }
 import ./lines
 import ./mistakes { Problem, Statement }
@@ -113,13 +114,13 @@ pub fn Draft.add_line(edit self, line: [u8]) {
 
 fn Draft.set_continuous(edit self, percent: Str) {
   if @continuous is not none { fail Problem.repeated(:continuous) }
-  continuous = current.parse_percent(percent) else fail Problem.bad_percent(percent)
+  continuous = figures.parse_percent(percent) else fail Problem.bad_percent(percent)
   @continuous = continuous
 }
 
 fn Draft.set_voltage(edit self, text: Str) {
   if @voltage is not none { fail Problem.repeated(:voltage) }
-  volts = current.parse_volts(text) else fail Problem.bad_voltage(text)
+  volts = figures.parse_volts(text) else fail Problem.bad_voltage(text)
   @voltage = volts
   @total_draw *= volts  // The scale has been 1 until now.
 }
@@ -157,8 +158,8 @@ fn Draft.add_device(edit self, name: Str, draw: Str, cords: Cords) {
   @names.declare(name, :device(@devices.size))
 
   // No load is ever above the total draw, so this keeps the audit's sums from overflowing.
-  @total_draw += device.draw.scaled(@voltage)
-  if @total_draw > i128(current.max_milliamps) * current.scale(@voltage) {
+  @total_draw += current.scaled(device.draw, @voltage)
+  if @total_draw > i128(figures.max_milliamps) * current.scale(@voltage) {
     fail Problem.too_much_draw
   }
 
@@ -186,7 +187,7 @@ fn Draft.add_sign_off(edit self, name: Str, top_name: Str) {
 fn Draft.draw(self, text: Str) -> Draw {
   if text.bytes is [.., 'V' | 'v', 'A' | 'a'] { fail Problem.in_volt_amps(text) }
   if not (text.ends_with("W") or text.ends_with("w")) { return :milliamps(milliamps(text)) }
-  watts = current.parse_watts(text) else fail Problem.bad_power(text)
+  watts = figures.parse_watts(text) else fail Problem.bad_power(text)
   if @voltage is none { fail Problem.no_voltage }
   :watts(watts)
 }
@@ -204,4 +205,6 @@ pub fn Draft.finish(take self) -> Room {
   Room(continuous, @nodes, @devices, @voltage)
 }
 
-fn milliamps(text: Str) -> Milliamps { current.parse(text) else fail Problem.bad_current(text) }
+fn milliamps(text: Str) -> Milliamps {
+  figures.parse_milliamps(text) else fail Problem.bad_current(text)
+}

@@ -29,7 +29,7 @@ fn cord_load(room: Room, scenario: Scenario, device: DeviceId, cord: Cord) -> Do
   claim result == rules.cord_load(room, scenario, device, cord)
 
   if not is_live(room, scenario, device, cord) { return 0 }
-  draw = room.devices[device].draw.scaled(room.voltage)
+  draw = current.scaled(room.devices[device].draw, room.voltage)
   if is_live(room, scenario, device, cord.other()) { draw } else { 2 * draw }
 }
 

@@ -1,3 +1,4 @@
+import ./figures
 import ./fixtures { room_of }
 
 // The nodes are A, B, panel, a1, a2 and b1, in that order.
@@ -54,7 +55,7 @@ test "a device with one cord goes dark with its supply" {
 }
 
 test "the largest draw shifts without overflow" {
-  most = current.max_milliamps
+  most = figures.max_milliamps
   network = Network(room_of(wiring + "device web {most}mA on a1 a2\n{each("", "voltage 1000V")}"))
   expect network.milliamps(:node_fails(a2)) == [most, 0, most, most, 0, 0]
 }

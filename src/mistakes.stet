@@ -1,5 +1,5 @@
 // What can be wrong with a room's files, and the message for each mistake.
-import ./current
+import ./figures
 
 pub table Statement | form: Str {
   continuous        | "continuous PERCENT"
@@ -61,7 +61,7 @@ fn Problem.message(self) -> Text {
     :bad_voltage(word) => "`{word}` isn't a voltage such as 208V, in whole volts from 1 to 1000"
     :bad_current(word) => {
       "`{word}` isn't a current such as 16A, 1.25A or 1250mA, "
-        + "in whole milliamps from 0 to {current.max_milliamps}"
+        + "in whole milliamps from 0 to {figures.max_milliamps}"
     }
     :bad_power(word) => {
       "`{word}` isn't a power such as 520W or 1.04kW, in whole watts from 0 to {Int.max_value()}"
@@ -77,7 +77,7 @@ fn Problem.message(self) -> Text {
     :unknown_source(name) =>
       "no feed, breaker or transfer switch named `{name}` comes before this line"
     :plugged_into_feed(name) => "`{name}` is a feed, and a device has to plug into a breaker"
-    :too_much_draw => "the draws add up to more than {current.max_milliamps}mA"
+    :too_much_draw => "the draws add up to more than {figures.max_milliamps}mA"
     :unknown_device(name) => "no device named `{name}` comes before this line"
     :accepted_twice(name) => "there's already an `accept` line for `{name}`"
     :stale_sign_off(device, top) =>

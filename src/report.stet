@@ -2,7 +2,7 @@
 // accepted, and the verdict.
 import unicode
 import ./audit { Audit, Finding, Reading }
-import ./current
+import ./figures { format_amps }
 import ./room { NodeId, Room, Scenario, feed_count }
 import ./wording
 
@@ -69,14 +69,14 @@ fn load_row(room: Room, audited: Audit, node: NodeId) -> List<Text> {
     room.nodes[node].name,
     format_or_dash(room.nodes[node].breaker?.rating),
     format_or_dash(room.limit(node)),
-    current.format(audited.normal_loads[node]),
-    current.format(peak.load),
+    format_amps(audited.normal_loads[node]),
+    format_amps(peak.load),
     format_or_dash(room.limit(node).map(limit => limit - peak.load)),
     describe_scenario(room, peak.scenario),
   ]
 }
 
-fn format_or_dash(milliamps: Int?) -> Text { milliamps.map(current.format) else "-" }
+fn format_or_dash(milliamps: Int?) -> Text { milliamps.map(format_amps) else "-" }
 
 fn describe_scenario(room: Room, scenario: Scenario) -> Text {
   claim result.bytes == wording.cause(room, scenario)
@@ -127,8 +127,8 @@ fn describe_finding(room: Room, finding: Finding) -> Text {
 
 fn describe_overload(room: Room, overload: Reading) -> Text {
   limit = room.limit(overload.node) else panic("only a breaker can be overloaded")
-  "{room.nodes[overload.node].name} carries {current.format(overload.load)}, "
-    + "{current.format(overload.load - limit)} over its limit"
+  "{room.nodes[overload.node].name} carries {format_amps(overload.load)}, "
+    + "{format_amps(overload.load - limit)} over its limit"
 }
 
 fn describe_risks(room: Room, audited: Audit) -> Text {

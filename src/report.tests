@@ -212,7 +212,7 @@ test "every word of the report matches a plain model" (sample: Sample) {
 
 test "a room with no draws in watts gets one report, at any voltage or none" (
   sample: Sample,
-  volts: current.Volts,
+  volts: figures.Volts,
 ) {
   room = samples.describe(sample).room
   devices = room.devices.filter(device => device.draw is :milliamps(_))

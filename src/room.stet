@@ -1,6 +1,7 @@
 // A room's wiring: two feeds, the breakers and transfer switches below them, and the devices that
 // plug into those. Any one node or power supply can fail.
-import ./current { Draw, Milliamps, Percent, Volts }
+import ./current
+import ./figures { Draw, Milliamps, Percent, Volts }
 import ./lifelines { Lifelines, is_cut_off }
 
 pub type NodeId = Size    // A position in `Room.nodes`.

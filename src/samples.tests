@@ -1,6 +1,6 @@
 // Makes up rooms for the tests, each with a file that describes it. The room is built directly, and
 // nothing here calls the code that reads or writes a figure.
-import ./current { Draw, Percent, Volts }
+import ./figures { Draw, Percent, Volts }
 import ./room { Breaker, Cords, Device, Node, NodeId, Room, feed_count }
 
 // With small figures, loads often land on a limit or just beside it.

@@ -1,6 +1,6 @@
 // What it means for files to describe a room. None of this runs: the claims in layout say that the
 // room it reads is the one that's described.
-import ./current { Percent, Volts }
+import ./figures { Percent, Volts }
 import ./room { Device, Node, Room, feed_count }
 
 pub type Words = List<List<u8>>
@@ -59,11 +59,11 @@ pub spec fn names(nodes: [Node], word: [u8], id: Int) -> Bool {
 }
 
 pub spec fn states_continuous(statement: Words, continuous: Percent) -> Bool {
-  statement is [_, percent] and current.spells_percent(percent, continuous)
+  statement is [_, percent] and figures.spells_percent(percent, continuous)
 }
 
 pub spec fn states_voltage(statement: Words, volts: Volts) -> Bool {
-  statement is [_, word] and current.spells_volts(word, volts)
+  statement is [_, word] and figures.spells_volts(word, volts)
 }
 
 pub spec fn states_feeds(statement: Words, nodes: [Node]) -> Bool {
@@ -80,7 +80,7 @@ pub spec fn states_breaker(statement: Words, nodes: [Node], node: Node) -> Bool 
   }
 
   name == node.name.bytes
-    and current.spells(rating, breaker.rating)
+    and figures.spells_milliamps(rating, breaker.rating)
     and link == "from"
     and names(nodes, parent, breaker.parent)
     and has_backup
@@ -96,7 +96,7 @@ pub spec fn states_device(statement: Words, nodes: [Node], device: Device) -> Bo
   }
 
   statement[1] == device.name.bytes
-    and current.spells_draw(statement[2], device.draw)
+    and figures.spells_draw(statement[2], device.draw)
     and statement[3] == "on"
     and has_cords
 }
