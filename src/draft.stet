@@ -133,13 +133,13 @@ fn Draft.add_feeds(edit self, first: Str, second: Str) {
 }
 
 fn Draft.add_breaker(edit self, name: Str, rating: Str, parent: Str) {
-  breaker = Breaker { rating: milliamps(rating), parent: @names.node_or_fail(parent) }
+  breaker = Breaker { rating: read_current(rating), parent: @names.node_or_fail(parent) }
   @add_node(Node { name, breaker })
 }
 
 fn Draft.add_switch(edit self, name: Str, rating: Str, preferred: Str, backup: Str) {
   breaker = Breaker {
-    rating: milliamps(rating),
+    rating: read_current(rating),
     parent: @names.node_or_fail(preferred),
     backup: @names.node_or_fail(backup),
   }
@@ -154,7 +154,8 @@ fn Draft.add_node(edit self, take node: Node) {
 }
 
 fn Draft.add_device(edit self, name: Str, draw: Str, cords: Cords) {
-  device = Device { name, draw: @draw(draw), cords }
+  device = Device { name, draw: read_draw(draw), cords }
+  if device.draw is :watts(_) and @voltage is none { fail Problem.no_voltage }
   @names.declare(name, :device(@devices.size))
 
   // No load is ever above the total draw, so this keeps the audit's sums from overflowing.
@@ -183,15 +184,6 @@ fn Draft.add_sign_off(edit self, name: Str, top_name: Str) {
   @devices[id].accepted_up_to = top
 }
 
-// Neither "VA" nor "w" is a unit here, but each shows which message will help.
-fn Draft.draw(self, text: Str) -> Draw {
-  if text.bytes is [.., 'V' | 'v', 'A' | 'a'] { fail Problem.in_volt_amps(text) }
-  if not (text.ends_with("W") or text.ends_with("w")) { return :milliamps(milliamps(text)) }
-  watts = figures.parse_watts(text) else fail Problem.bad_power(text)
-  if @voltage is none { fail Problem.no_voltage }
-  :watts(watts)
-}
-
 // A cord that went straight to a feed would have a load that no breaker is checked for.
 fn Draft.outlet(self, name: Str) -> NodeId {
   node = @names.node_or_fail(name)
@@ -205,6 +197,14 @@ pub fn Draft.finish(take self) -> Room {
   Room(continuous, @nodes, @devices, @voltage)
 }
 
-fn milliamps(text: Str) -> Milliamps {
-  figures.parse_milliamps(text) else fail Problem.bad_current(text)
+fn read_current(word: Str) -> Milliamps {
+  figures.parse_milliamps(word) else fail Problem.bad_current(word)
+}
+
+fn read_draw(word: Str) -> Draw {
+  match figures.intended_unit(word) {
+    :amps => :milliamps(read_current(word))
+    :watts => :watts(figures.parse_watts(word) else fail Problem.bad_power(word))
+    :volt_amps => fail Problem.in_volt_amps(word)
+  }
 }

@@ -57,6 +57,19 @@ pub spec fn spells_volts(word: [u8], volts: Int) -> Bool {
     and value_of_digits(digits, 10) == volts
 }
 
+pub type Unit = amps | watts | volt_amps
+
+// Returns the unit that a draw was meant to be in, even if it's misspelled or can't be used, so
+// that a wrong one gets the message that will help. Any word that isn't a power is taken for a
+// current.
+pub fn intended_unit(word: Str) -> Unit {
+  match word.bytes {
+    [.., 'V' | 'v', 'A' | 'a'] => :volt_amps
+    [.., 'W' | 'w'] => :watts
+    else => :amps
+  }
+}
+
 // Reads "16A", "1.25A" or "1250mA". Anything finer than a milliamp is refused, and never rounded.
 pub fn parse_milliamps(text: Str) -> Milliamps? {
   claim every milliamps: Milliamps { (result == milliamps) == spells_milliamps(text, milliamps) }

@@ -48,6 +48,12 @@ test "a power needs its exact unit, and has to be whole watts" {
   expect parse_watts(each("9223372036854775808W", "9223372036854776kW")) is none
 }
 
+test "a draw's unit is told by how it ends, in capitals or not" {
+  expect intended_unit(each("16A", "1250mA", "16a", "16", "208V", "")) == :amps
+  expect intended_unit(each("520W", "1.04kW", "520w", "W")) == :watts
+  expect intended_unit(each("700VA", "0.7kVA", "700va", "700Va", "VA")) == :volt_amps
+}
+
 test "a voltage is whole volts, from 1 to 1000" {
   expect parse_volts("208V") == 208
   expect parse_volts("1V") == 1
