@@ -211,7 +211,7 @@ pub fn run(room: Room) -> Audit {
       every id, node in room.nodes {
         if rules.can_happen(room, scenario) and node.breaker is some(breaker) {
           rules.load(room, scenario, id) * 10_000
-            <= 2 * rules.scale(room) * breaker.rating * room.continuous.units
+            <= rules.ticks_per_milliamp(room) * breaker.rating * room.continuous.units
         }
       }
     }

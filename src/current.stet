@@ -1,28 +1,36 @@
-// Amounts of current, and the two places where they're rounded.
+// Exact currents, and the two places where a current is rounded.
+//
+// A load needn't be a whole number of milliamps, since two cords halve a draw, and a draw in watts
+// is divided by the voltage. So loads are counted in ticks, which are small enough for both: a
+// milliamp is 2 ticks for each of the room's volts. At 120 V, a server of 640 W draws 5333⅓ mA,
+// which is 1,280,000 ticks, or 640,000 on each cord. Ticks are added and shifted with no rounding.
+import ./figures { Draw, Milliamps, Percent, Volts, max_milliamps }
 
-import ./figures { Draw, Milliamps, Percent, Volts }
+pub type Ticks = i128
 
-// What a room's currents are multiplied by, so that every draw is a whole number. 640 W at 120 V
-// isn't a whole number of milliamps, but 120 times that current is.
-pub type Scale = Volts
+// A room with no voltage has no draws in watts, so it only needs halves.
+fn ticks_per_milliamp(voltage: Volts?) -> Int { 2 * (voltage else 1) }
 
-// A current in milliamps, times the room's scale.
-pub type Scaled = i128
+// A watt draws 1000 / volts milliamps, so the volts cancel.
+const ticks_per_watt = 2 * 1000
 
-// Twice a scaled current. Half of an odd draw isn't a whole number, but twice that half is, so
-// doubled loads can be added and shifted without any rounding.
-pub type Doubled = i128
-
-// A room with no voltage has no draws in watts, so its currents are whole already.
-pub fn scale(voltage: Volts?) -> Scale { voltage else 1 }
-
-pub fn scaled(draw: Draw, voltage: Volts?) -> Scaled {
+// The result is always even, so two cords can share it exactly.
+pub fn to_ticks(draw: Draw, voltage: Volts?) -> Ticks {
   proved require draw is :milliamps(_) or voltage is not none
 
   match draw {
-    :milliamps(milliamps) => i128(milliamps) * scale(voltage)
-    :watts(watts) => i128(watts) * 1000  // Milliamps times volts are milliwatts.
+    :milliamps(milliamps) => i128(milliamps) * ticks_per_milliamp(voltage)
+    :watts(watts) => i128(watts) * ticks_per_watt
   }
+}
+
+// Rounds up, so that a load is never understated.
+pub fn to_milliamps(load: Ticks, voltage: Volts?) -> Int {
+  claim ticks_per_milliamp(voltage) * (result - 1) < load <= ticks_per_milliamp(voltage) * result
+
+  milliamp = ticks_per_milliamp(voltage)
+  whole = load / milliamp
+  Int(if whole * milliamp < load { whole + 1 } else { whole })
 }
 
 // Rounds down, so that a breaker is never allowed more than its share.
@@ -36,11 +44,19 @@ pub fn derate(rating: Milliamps, percent: Percent) -> Milliamps {
   Int(i128(rating) * i128(percent.units) / 10_000)
 }
 
-// Rounds up, so that a load is never understated.
-pub fn to_milliamps(load: Doubled, voltage: Volts?) -> Int {
-  claim 2 * scale(voltage) * (result - 1) < load <= 2 * scale(voltage) * result
+// A running total of draws. It keeps the two units apart, since the size of a tick isn't known
+// until the `voltage` line, and draws in amps may come before that.
+pub type TotalDraw { milliamps: i128, watts: i128 }
 
-  milliamp = 2 * scale(voltage)
-  whole = load / milliamp
-  Int(if whole * milliamp < load { whole + 1 } else { whole })
+pub fn TotalDraw.new() -> TotalDraw { TotalDraw { milliamps: 0, watts: 0 } }
+
+pub fn TotalDraw.add(edit self, draw: Draw) {
+  match draw {
+    :milliamps(milliamps) => @milliamps += milliamps
+    :watts(watts) => @watts += watts
+  }
+}
+
+pub fn TotalDraw.is_too_large(self, voltage: Volts?) -> Bool {
+  @watts * ticks_per_watt > (max_milliamps - @milliamps) * ticks_per_milliamp(voltage)
 }

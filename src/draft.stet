@@ -1,5 +1,5 @@
 // Builds a room one line at a time, and refuses a line that doesn't fit what came before.
-import ./current { Scaled }
+import ./current { TotalDraw }
 import ./figures { Draw, Milliamps, Percent, Volts }
 import ./lifelines { Lifelines }
 import ./lines
@@ -15,7 +15,7 @@ pub type Draft {
   nodes: List<Node> = [],
   devices: List<Device> = [],
   names: Names = Names(),
-  total_draw: Scaled = 0,
+  total_draw: TotalDraw = TotalDraw(),
   lifelines: Lifelines = Lifelines(),  // Only an `accept` line brings these up to date.
 }
   claim every id, node in @nodes { @names.declared.get(node.name) == :node(id) }
@@ -122,7 +122,6 @@ fn Draft.set_voltage(edit self, text: Str) {
   if @voltage is not none { fail Problem.repeated(:voltage) }
   volts = figures.parse_volts(text) else fail Problem.bad_voltage(text)
   @voltage = volts
-  @total_draw *= volts  // The scale has been 1 until now.
 }
 
 // A breaker needs a parent, so nothing can be in `nodes` before the feeds are.
@@ -153,18 +152,15 @@ fn Draft.add_node(edit self, take node: Node) {
   @nodes.push(node)
 }
 
-fn Draft.add_device(edit self, name: Str, draw: Str, cords: Cords) {
-  device = Device { name, draw: read_draw(draw), cords }
-  if device.draw is :watts(_) and @voltage is none { fail Problem.no_voltage }
+fn Draft.add_device(edit self, name: Str, draw_word: Str, cords: Cords) {
+  draw = read_draw(draw_word)
+  if draw is :watts(_) and @voltage is none { fail Problem.no_voltage }
   @names.declare(name, :device(@devices.size))
+  @devices.push(Device { name, draw, cords })
 
   // No load is ever above the total draw, so this keeps the audit's sums from overflowing.
-  @total_draw += current.scaled(device.draw, @voltage)
-  if @total_draw > i128(figures.max_milliamps) * current.scale(@voltage) {
-    fail Problem.too_much_draw
-  }
-
-  @devices.push(device)
+  @total_draw.add(draw)
+  if @total_draw.is_too_large(@voltage) { fail Problem.too_much_draw }
 }
 
 // No later line can rewire a device, so this is the place to check that it really can go dark.

@@ -3,7 +3,7 @@
 // A failure only matters to the devices that normally draw through what failed, since a switch
 // stays on its preferred input while that has power. So the loads are added up once, for normal
 // running, and each failure is worked out as a shift from there.
-import ./current { Doubled }
+import ./current { Ticks }
 import ./room { Cord, DeviceId, NodeId, Room, Scenario, is_undisturbed }
 import ./rules
 
@@ -25,12 +25,12 @@ pub fn is_dark(room: Room, scenario: Scenario, device: DeviceId) -> Bool {
 }
 
 // Two live cords carry half of the draw each, and one alone carries all of it.
-fn cord_load(room: Room, scenario: Scenario, device: DeviceId, cord: Cord) -> Doubled {
+fn cord_load(room: Room, scenario: Scenario, device: DeviceId, cord: Cord) -> Ticks {
   claim result == rules.cord_load(room, scenario, device, cord)
 
   if not is_live(room, scenario, device, cord) { return 0 }
-  draw = current.scaled(room.devices[device].draw, room.voltage)
-  if is_live(room, scenario, device, cord.other()) { draw } else { 2 * draw }
+  draw = current.to_ticks(room.devices[device].draw, room.voltage)
+  if is_live(room, scenario, device, cord.other()) { draw / 2 } else { draw }
 }
 
 spec fn depends_on(room: Room, device: Int, node: Int) -> Bool {
@@ -46,7 +46,7 @@ spec fn dependents_among(room: Room, count: Int, node: Int) -> [Int] {
 // A room in normal running. Both lists have an item for each node.
 pub type Network {
   pub readonly room: Room,
-  pub readonly normal_loads: List<Doubled>,
+  pub readonly normal_loads: List<Ticks>,
   dependents: List<List<DeviceId>>,
 }
   claim @normal_loads.size == @room.nodes.size and @dependents.size == @room.nodes.size
@@ -59,11 +59,11 @@ pub fn Network.new(take room: Room) -> Network {
   Network { normal_loads: add_up_normal_loads(room), dependents: find_dependents(room), room }
 }
 
-fn add_up_normal_loads(room: Room) -> List<Doubled> {
+fn add_up_normal_loads(room: Room) -> List<Ticks> {
   claim result.size == room.nodes.size
   claim every node, load in result { load == rules.load(room, :normal, node) }
 
-  var loads = List.filled(room.nodes.size, Doubled(0))
+  var loads = List.filled(room.nodes.size, Ticks(0))
   for device in 0..room.devices.size {
     invariant every node, load in loads {
       load == range_list(0, device).sum(added => rules.device_load_at(room, :normal, added, node))
@@ -76,7 +76,7 @@ fn add_up_normal_loads(room: Room) -> List<Doubled> {
   loads
 }
 
-fn add_normal_load(edit loads: List<Doubled>, room: Room, device: DeviceId, cord: Cord) {
+fn add_normal_load(edit loads: List<Ticks>, room: Room, device: DeviceId, cord: Cord) {
   claim loads.size == (old loads).size
   claim every node, total in loads {
     total == (old loads)[node] + rules.cord_load_at(room, :normal, device, cord, node)
@@ -165,7 +165,7 @@ pub fn Network.dark_devices(self, scenario: Scenario) -> List<DeviceId> {
 }
 
 // Returns how far each node's load moves from normal. A node that's left out doesn't move.
-pub fn Network.shifts(self, scenario: Scenario) -> Map<NodeId, Doubled> {
+pub fn Network.shifts(self, scenario: Scenario) -> Map<NodeId, Ticks> {
   proved require rules.can_happen(@room, scenario)
   claim every node: NodeId {
     (result.get(node) else 0)
@@ -173,7 +173,7 @@ pub fn Network.shifts(self, scenario: Scenario) -> Map<NodeId, Doubled> {
   }
 
   affected = @affected(scenario)
-  var shifts = Map<NodeId, Doubled>()
+  var shifts = Map<NodeId, Ticks>()
   shifts.reserve(8)  // Most failures move the load on two short paths, so this seldom has to grow.
   for at, device in affected {
     invariant every node: NodeId {
@@ -263,7 +263,7 @@ proof fn only_affected_shift(room: Room, scenario: Scenario, node: Int) {
 }
 
 fn add_shift(
-  edit shifts: Map<NodeId, Doubled>,
+  edit shifts: Map<NodeId, Ticks>,
   room: Room,
   scenario: Scenario,
   device: DeviceId,
@@ -291,7 +291,7 @@ fn add_shift(
   }
 }
 
-fn add_to_path(edit shifts: Map<NodeId, Doubled>, path: [NodeId], shift: Doubled) {
+fn add_to_path(edit shifts: Map<NodeId, Ticks>, path: [NodeId], shift: Ticks) {
   claim every node: NodeId {
     (shifts.get(node) else 0) == ((old shifts).get(node) else 0) + shift * path.count_of(node)
   }

@@ -50,20 +50,19 @@ pub spec fn is_powered(room: Room, scenario: Scenario, device: Int) -> Bool {
 
 // Loads
 
-pub spec fn scale(room: Room) -> Int { room.voltage else 1 }
+// Draws and loads are in ticks, and so they're exact. current.stet explains that unit.
+pub spec fn ticks_per_milliamp(room: Room) -> Int { 2 * (room.voltage else 1) }
 
-// A device's current in milliamps, times the room's scale. A draw in watts is divided by the
-// voltage, which is the scale, so the two cancel.
+// A draw in watts is divided by the voltage, and a tick is too, so the two cancel.
 pub spec fn draw(room: Room, device: Device) -> Int {
   match device.draw {
-    :milliamps(amount) => amount * scale(room)
-    :watts(watts) => 1000 * watts
+    :milliamps(amount) => amount * ticks_per_milliamp(room)
+    :watts(watts) => 2 * 1000 * watts
   }
 }
 
-// This and the loads below are scaled and doubled, and so they're exact.
 pub spec fn demand(room: Room, scenario: Scenario, device: Int) -> Int {
-  if is_powered(room, scenario, device) { 2 * draw(room, room.devices[device]) } else { 0 }
+  if is_powered(room, scenario, device) { draw(room, room.devices[device]) } else { 0 }
 }
 
 pub spec fn cord_load(room: Room, scenario: Scenario, device: Int, cord: Cord) -> Int {
@@ -107,7 +106,7 @@ pub spec fn load(room: Room, scenario: Scenario, node: Int) -> Int {
 }
 
 pub spec fn milliamps(room: Room, scenario: Scenario, node: Int) -> Int {
-  load(room, scenario, node).ceil_div(2 * scale(room))
+  load(room, scenario, node).ceil_div(ticks_per_milliamp(room))
 }
 
 // Says that no single failure, and not normal running either, puts more on a node than `worst`

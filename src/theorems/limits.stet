@@ -3,9 +3,9 @@ part of rules
 
 // Rounding never hides an overload, and never makes up a milliamp, however many draws a load has.
 pub proof fn a_load_is_rounded_once(room: Room, scenario: Scenario, node: NodeId) {
-  claim 2 * scale(room) * (milliamps(room, scenario, node) - 1)
+  claim ticks_per_milliamp(room) * (milliamps(room, scenario, node) - 1)
     < load(room, scenario, node)
-    <= 2 * scale(room) * milliamps(room, scenario, node)
+    <= ticks_per_milliamp(room) * milliamps(room, scenario, node)
 }
 
 // A breaker's headroom is negative exactly when something overloads it, and it's never more than
@@ -16,8 +16,8 @@ pub proof fn headroom_is_real(room: Room, worst: Scenario, node: NodeId, breaker
   claim (headroom(room, worst, node) < 0) == is_ever_overloaded(room, node)
   claim every scenario: Scenario {
     if can_happen(room, scenario) {
-      (load(room, scenario, node) + 2 * scale(room) * headroom(room, worst, node)) * 10_000
-        <= 2 * scale(room) * breaker.rating * room.continuous.units
+      (load(room, scenario, node) + ticks_per_milliamp(room) * headroom(room, worst, node)) * 10_000
+        <= ticks_per_milliamp(room) * breaker.rating * room.continuous.units
     }
   }
 }
@@ -33,12 +33,12 @@ pub proof fn headroom_is_safe_to_use(
   require larger.continuous == room.continuous and larger.nodes == room.nodes
   require larger.voltage == room.voltage and larger.devices == room.devices + [added]
   require is_worst_case(room, worst, node)
-  require draw(room, added) <= scale(room) * headroom(room, worst, node)
+  require draw(room, added) <= ticks_per_milliamp(room) * headroom(room, worst, node)
   claim not is_ever_overloaded(larger, node)
 
   prove every scenario: Scenario {
     if can_happen(larger, scenario) {
-      load(larger, scenario, node) <= 2 * scale(room) * limit(room, node)
+      load(larger, scenario, node) <= ticks_per_milliamp(room) * limit(room, node)
     }
   } by {
     // To the devices that were there already, the new one's supply failing is normal running.
@@ -48,6 +48,6 @@ pub proof fn headroom_is_safe_to_use(
     }
 
     // So the load grows by the new device's draw at most.
-    prove load(larger, scenario, node) <= load(room, before, node) + 2 * draw(room, added)
+    prove load(larger, scenario, node) <= load(room, before, node) + draw(room, added)
   }
 }

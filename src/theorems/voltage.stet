@@ -6,7 +6,8 @@ part of rules
 pub proof fn no_voltage_is_assumed(room: Room) {
   claim every device in room.devices {
     if device.draw is :watts(watts) {
-      room.voltage is some(volts) and draw(room, device) * volts == 1000 * watts * scale(room)
+      room.voltage is some(volts)
+        and draw(room, device) * volts == 1000 * watts * ticks_per_milliamp(room)
     }
   }
 }
@@ -15,8 +16,10 @@ pub proof fn no_voltage_is_assumed(room: Room) {
 pub proof fn voltage_leaves_amps_alone(room: Room, with_voltage: Room, scenario: Scenario) {
   require room.voltage is none and with_voltage.continuous == room.continuous
   require with_voltage.nodes == room.nodes and with_voltage.devices == room.devices
+
+  spec volts = with_voltage.voltage else 1
   claim every node: NodeId {
-    load(with_voltage, scenario, node) == scale(with_voltage) * load(room, scenario, node)
+    load(with_voltage, scenario, node) == volts * load(room, scenario, node)
       and milliamps(with_voltage, scenario, node) == milliamps(room, scenario, node)
       and is_overloaded(with_voltage, scenario, node) == is_overloaded(room, scenario, node)
   }
@@ -27,11 +30,11 @@ pub proof fn voltage_leaves_amps_alone(room: Room, with_voltage: Room, scenario:
   }
 
   prove every node: NodeId {
-    load(with_voltage, scenario, node) == scale(with_voltage) * load(room, scenario, node)
+    load(with_voltage, scenario, node) == volts * load(room, scenario, node)
   } by {
     sum_scaled(
       range_list(0, room.devices.size),
-      scale(with_voltage),
+      volts,
       device => device_load_at(room, scenario, device, node),
       device => device_load_at(with_voltage, scenario, device, node),
     )
