@@ -1,6 +1,7 @@
 import ./figures { Draw }
 import ./fixtures { room_of, two_strips }
-import ./room { Breaker, Cord, Cords, Device, Node }
+import ./room { Cord, Device }
+import ./wiring { Picks }
 
 // These are the nodes of `two_strips`.
 const feed_a = 0
@@ -79,19 +80,8 @@ fn model_cords(device: Device) -> List<(Cord, NodeId)> {
   }
 }
 
-// The input that's preferred comes first.
-fn model_inputs(node: Node) -> List<NodeId> {
-  breaker = node.breaker else return []
-  if breaker.backup is some(backup) { [breaker.parent, backup] } else { [breaker.parent] }
-}
-
 fn model_outcome(room: Room, scenario: Scenario) -> Outcome {
-  var has_power = List<Bool>()
-  for id, node in room.nodes {
-    is_supplied = node.breaker is none or model_inputs(node).any(input => has_power[input])
-    has_power.push(is_supplied and scenario != :node_fails(id))
-  }
-
+  has_power = wiring.spread_power(room.nodes, if scenario is :node_fails(id) { id } else { none })
   var milliamps = List.filled(room.nodes.size, 0.0), watts = List.filled(room.nodes.size, 0.0)
   var dark = List<DeviceId>()
   for id, device in room.devices {
@@ -107,7 +97,7 @@ fn model_outcome(room: Room, scenario: Scenario) -> Outcome {
   }
 
   for id, node in reverse room.nodes {
-    if model_inputs(node).first_where(input => has_power[input]) is some(source) {
+    if wiring.inputs(node).first_where(input => has_power[input]) is some(source) {
       milliamps[source] += milliamps[id]
       watts[source] += watts[id]
     }
@@ -123,7 +113,7 @@ fn model_accepts(room: Room, scenario: Scenario, device: DeviceId) -> Bool {
   top = room.devices[device].accepted_up_to else return false
   var is_covered = List<Bool>()
   for id, node in room.nodes {
-    is_covered.push(id == top or model_inputs(node).any(input => is_covered[input]))
+    is_covered.push(id == top or wiring.inputs(node).any(input => is_covered[input]))
   }
 
   match scenario {
@@ -181,31 +171,24 @@ type Amount = Int where 0 <= it <= 15
 
 test "the audit matches a slow model" (
   continuous: figures.Percent,
-  breakers: List<(u8, Rating, u8?)>,
+  ratings_and_inputs: List<(Rating, Picks)>,
   voltage: figures.Volts?,
-  plugs: List<(Amount, Bool, u8, u8?)>,
+  plugs: List<(Amount, Bool, Picks)>,
   sign_offs: List<u8?>,
 ) {
-  var nodes: List<Node> = [Node { name: "A" }, Node { name: "B" }]
-  for (parent, rating, other) in breakers {
-    backup: NodeId? = other.map(pick => Int(pick) % nodes.size)
-    breaker = Breaker { parent: Int(parent) % nodes.size, rating, backup }
-    nodes.push(Node { name: "", breaker })
-  }
+  var nodes = wiring.two_feeds()
+  for (rating, picks) in ratings_and_inputs { wiring.add_node(edit nodes, "", rating, picks) }
 
   var devices = List<Device>()
-  for (amount, is_in_watts, first, second) in plugs {
+  for (amount, is_in_watts, picks) in plugs {
     draw: Draw = if is_in_watts and voltage is not none {
       :watts(amount)
     } else {
       :milliamps(amount)
     }
 
-    cords: Cords = match second {
-      none => :single(Int(first) % nodes.size)
-      some(other) => :dual(Int(first) % nodes.size, Int(other) % nodes.size)
-    }
-
+    // A file can't plug a device into a feed, but a Room can.
+    cords = wiring.pick_cords(picks, nodes, first_outlet: 0)
     devices.push(Device { name: "", draw, cords })
   }
 
@@ -215,12 +198,7 @@ test "the audit matches a slow model" (
   // A device is signed off up to any one of the nodes whose failure leaves it dark.
   for id, edit device in devices {
     some(some(pick)) = sign_offs.get(id) else continue
-    var tops = List<NodeId>()
-    for node in 0..nodes.size {
-      if model_outcome(unsigned, :node_fails(node)).dark.has(id) { tops.push(node) }
-    }
-
-    if not tops.is_empty() { device.accepted_up_to = tops[Int(pick) % tops.size] }
+    device.accepted_up_to = wiring.pick_top(pick, nodes, device)
   }
 
   signed = Room(continuous, nodes, devices, voltage)

@@ -1,6 +1,7 @@
 import ./fixtures { mistake_in, on_line, one_strip, room_of }
 import ./mistakes { Mistake }
 import ./samples { Sample }
+import ./wiring
 
 // The statements
 
@@ -74,7 +75,7 @@ test "a sign-off is refused exactly if its failure leaves the device powered" (s
   device = described.room.devices.last_where(listed => listed.accepted_up_to is none) else return
   for top, node in nodes {
     mistake = mistake_in("{described.file()}\naccept {device.name} up to {node.name}")
-    if samples.goes_dark(nodes, device, top) {
+    if wiring.goes_dark(nodes, device, top) {
       expect mistake is none
     } else {
       expect mistake == on_line(described.lines.size + 1, :stale_sign_off(device.name, node.name))

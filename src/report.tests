@@ -1,5 +1,6 @@
 import ./fixtures { room_of }
 import ./samples { Sample, in_amps }
+import ./wiring
 
 // The ratings differ, so that a row with the other breaker's figures would be noticed.
 const unequal_strips = "continuous 80%\nfeeds A B\nbreaker a 20A from A\nbreaker b 30A from B\n"
@@ -190,7 +191,7 @@ fn model_verdict(room: Room, audited: Audit) -> Text {
   for id, device in room.devices {
     if audited.findings.any(finding => finding.dark.has(id)) { dark += 1 }
     if device.accepted_up_to is not none { accepted += 1 }
-    failures += samples.outlets(device).size
+    failures += wiring.outlets(device).size
   }
 
   counts = if overloaded + dark == 0 {

@@ -1,7 +1,8 @@
 // Makes up rooms for the tests, each with a file that describes it. The room is built directly, and
 // nothing here calls the code that reads or writes a figure.
 import ./figures { Draw, Percent, Volts }
-import ./room { Breaker, Cords, Device, Node, NodeId, Room, feed_count }
+import ./room { Device, Node, Room, feed_count }
+import ./wiring { Picks }
 
 // With small figures, loads often land on a limit or just beside it.
 type Small = Int where 0 <= it <= 60
@@ -46,7 +47,7 @@ pub data Described { room: Room, lines: List<Text> }
 pub fn Described.file(self) -> Text { @lines.join("\n") }
 
 pub fn describe(sample: Sample) -> Described {
-  var nodes: List<Node> = [Node { name: "A" }, Node { name: "B" }], devices = List<Device>()
+  var nodes = wiring.two_feeds(), devices = List<Device>()
   var lines: List<Text> = ["feeds A B"], names = Set<Text>()
   var voltage: Volts? = none
   for line in sample.lines {
@@ -58,29 +59,23 @@ pub fn describe(sample: Sample) -> Described {
 
     names.add(name)
     var words = List<Text>()
-    if line.entry is :breaker(figure, pick) {
-      breaker = Breaker { rating: figure.milliamps(), parent: Int(pick) % nodes.size }
-      words = ["breaker", name, line.spell(breaker.rating), "from", nodes[breaker.parent].name]
-      nodes.push(Node { name, breaker })
-    } else if line.entry is :transfer(figure, first, second) {
-      preferred = Int(first) % nodes.size
-      backup = Int(second) % nodes.size
-      breaker = Breaker { rating: figure.milliamps(), parent: preferred, backup }
-      words = ["transfer", name, line.spell(breaker.rating), "from"]
-      words += [nodes[preferred].name, nodes[backup].name]
-      nodes.push(Node { name, breaker })
+    if line.entry.as_node() is some((figure, picks)) {
+      wiring.add_node(edit nodes, name, figure.milliamps(), picks)
+      keyword = if picks.1 is none { "breaker" } else { "transfer" }
+      words = [keyword, name, line.spell(figure.milliamps()), "from"]
+      for input in wiring.inputs(nodes[nodes.size - 1]) { words.push(nodes[input].name) }
     } else if line.entry is :accept(device_pick, top_pick) and not devices.is_empty() {
       edit device = devices[Int(device_pick) % devices.size]
-      if device.accepted_up_to is none and pick_top(top_pick, nodes, device) is some(top) {
+      if device.accepted_up_to is none and wiring.pick_top(top_pick, nodes, device) is some(top) {
         words = ["accept", device.name, "up", "to", nodes[top].name]
         device.accepted_up_to = top
       }
     } else if line.entry is :voltage(volts) and voltage is none {
       words = ["voltage", "{volts}V"]
       voltage = volts
-    } else if plug_in(name, line, nodes.size, voltage) is some(device) {
+    } else if plug_in(name, line, nodes, voltage) is some(device) {
       words = ["device", name, line.spell_draw(device.draw), "on"]
-      for outlet in outlets(device) { words.push(nodes[outlet].name) }
+      for outlet in wiring.outlets(device) { words.push(nodes[outlet].name) }
       devices.push(device)
     }
 
@@ -95,57 +90,28 @@ pub fn describe(sample: Sample) -> Described {
   Described { room: Room(sample.continuous, nodes, devices, voltage), lines }
 }
 
-// Returns none if the entry isn't a device, or there's no breaker to plug it into yet.
-fn plug_in(name: Str, line: Line, node_count: Int, voltage: Volts?) -> Device? {
-  if node_count <= feed_count { return none }
-  match line.entry {
-    :single(figure, only) => Device {
-      name,
-      draw: line.draw(figure, voltage),
-      cords: :single(pick_breaker(only, node_count)),
-    }
-    :dual(figure, first, second) => {
-      cords: Cords = :dual(pick_breaker(first, node_count), pick_breaker(second, node_count))
-      Device { name, draw: line.draw(figure, voltage), cords }
-    }
-    :breaker(_, _) | :transfer(_, _, _) | :accept(_, _) | :voltage(_) | :nothing => none
+fn Entry.as_node(self) -> (Figure, Picks)? {
+  match self {
+    :breaker(figure, parent) => (figure, (parent, none))
+    :transfer(figure, preferred, backup) => (figure, (preferred, backup))
+    else => none
   }
 }
 
-fn pick_breaker(pick: u8, node_count: Int) -> NodeId {
-  feed_count + Int(pick) % (node_count - feed_count)
+fn Entry.as_device(self) -> (Figure, Picks)? {
+  match self {
+    :single(figure, only) => (figure, (only, none))
+    :dual(figure, first, second) => (figure, (first, second))
+    else => none
+  }
 }
 
-// Picks one of the nodes whose failure leaves a device dark, if there are any.
-fn pick_top(pick: u8, nodes: [Node], device: Device) -> NodeId? {
-  var tops = List<NodeId>()
-  for node in 0..nodes.size {
-    if goes_dark(nodes, device, node) { tops.push(node) }
-  }
-
-  if tops.is_empty() { none } else { tops[Int(pick) % tops.size] }
-}
-
-pub fn goes_dark(nodes: [Node], device: Device, failed: NodeId) -> Bool {
-  var has_power = List<Bool>()
-  for id, node in nodes {
-    is_supplied = match node.breaker {
-      none => true
-      some(breaker) =>
-        has_power[breaker.parent] or (breaker.backup is some(other) and has_power[other])
-    }
-
-    has_power.push(is_supplied and id != failed)
-  }
-
-  not outlets(device).any(outlet => has_power[outlet])
-}
-
-pub fn outlets(device: Device) -> List<NodeId> {
-  match device.cords {
-    :single(only) => [only]
-    :dual(first, second) => [first, second]
-  }
+// Returns none if the entry isn't a device, or there are only feeds to plug it into so far.
+fn plug_in(name: Str, line: Line, nodes: [Node], voltage: Volts?) -> Device? {
+  if nodes.size <= feed_count { return none }
+  (figure, picks) = try line.entry.as_device()
+  cords = wiring.pick_cords(picks, nodes, first_outlet: feed_count)
+  Device { name, draw: line.draw(figure, voltage), cords }
 }
 
 fn Figure.milliamps(self) -> Int {
