@@ -208,10 +208,10 @@ pub fn run(room: Room) -> Audit {
   // Nobody approves a room in which an unrounded load could exceed an unrounded limit.
   claim if result.passes() {
     every scenario: Scenario {
-      every id, node in room.nodes {
-        if rules.can_happen(room, scenario) and node.breaker is some(breaker) {
-          rules.load(room, scenario, id) * 10_000
-            <= rules.ticks_per_milliamp(room) * breaker.rating * room.continuous.units
+      every node in 0..room.nodes.size {
+        if rules.can_happen(room, scenario) and rules.rating(room, node) is some(rating) {
+          rules.load(room, scenario, node) * 10_000
+            <= rules.ticks_per_milliamp(room) * rating * room.continuous.units
         }
       }
     }

@@ -143,9 +143,9 @@ fn model_audit(room: Room) -> Audit {
     for node, exact in outcome.loads {
       load = rounded_up(exact)
       if load > peaks[node].load { peaks[node] = Peak { load, scenario } }
-      breaker = room.nodes[node].breaker else continue
+      rating = wiring.rating_of(room.nodes[node]) else continue
       is_news = scenario == :normal or exact > normal[node]
-      if is_news and load * 10_000 > breaker.rating * room.continuous.units {
+      if is_news and load * 10_000 > rating * room.continuous.units {
         overloads.push(Reading { node, load })
       }
     }

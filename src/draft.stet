@@ -5,7 +5,7 @@ import ./lifelines { Lifelines }
 import ./lines
 import ./mistakes { Problem, Statement }
 import ./names { Names }
-import ./room { Breaker, Cords, Device, Node, NodeId, Room }
+import ./room { Cords, Device, Kind, Node, NodeId, Room }
 import ./syntax { Words }
 
 // The part of a room that has been read so far.
@@ -58,7 +58,7 @@ pub spec fn Draft.follows(self, before: Draft, statement: Words) -> Bool {
   } else if syntax.is_breaker_or_switch(statement) {
     @nodes.last() is some(node)
       and @nodes == before.nodes + [node]
-      and syntax.states_breaker(statement, before.nodes, node)
+      and syntax.states_breaker_or_switch(statement, before.nodes, node)
   } else {
     @nodes == before.nodes
   }
@@ -96,9 +96,14 @@ pub fn Draft.add_line(edit self, line: [u8]) {
     ["continuous", percent] => @set_continuous(percent)
     ["voltage", volts] => @set_voltage(volts)
     ["feeds", first, second] => @add_feeds(first, second)
-    ["breaker", name, rating, "from", parent] => @add_breaker(name, rating, parent)
+    ["breaker", name, rating, "from", parent] => {
+      @add_node(name, :breaker(read_current(rating), @names.node_or_fail(parent)))
+    }
     ["transfer", name, rating, "from", preferred, backup] => {
-      @add_switch(name, rating, preferred, backup)
+      @add_node(
+        name,
+        :switch(read_current(rating), @names.node_or_fail(preferred), @names.node_or_fail(backup)),
+      )
     }
     ["device", name, draw, "on", only] => @add_device(name, draw, :single(@outlet(only)))
     ["device", name, draw, "on", first, second] => {
@@ -124,30 +129,16 @@ fn Draft.set_voltage(edit self, text: Str) {
   @voltage = volts
 }
 
-// A breaker needs a parent, so nothing can be in `nodes` before the feeds are.
+// Every other node needs an input, so nothing can be in `nodes` before the feeds are.
 fn Draft.add_feeds(edit self, first: Str, second: Str) {
   if not @nodes.is_empty() { fail Problem.repeated(:feeds) }
-  @add_node(Node { name: first })
-  @add_node(Node { name: second })
+  @add_node(first, :feed)
+  @add_node(second, :feed)
 }
 
-fn Draft.add_breaker(edit self, name: Str, rating: Str, parent: Str) {
-  breaker = Breaker { rating: read_current(rating), parent: @names.node_or_fail(parent) }
-  @add_node(Node { name, breaker })
-}
-
-fn Draft.add_switch(edit self, name: Str, rating: Str, preferred: Str, backup: Str) {
-  breaker = Breaker {
-    rating: read_current(rating),
-    parent: @names.node_or_fail(preferred),
-    backup: @names.node_or_fail(backup),
-  }
-
-  @add_node(Node { name, breaker })
-}
-
-fn Draft.add_node(edit self, take node: Node) {
-  @names.declare(node.name, :node(@nodes.size))
+fn Draft.add_node(edit self, name: Str, kind: Kind) {
+  @names.declare(name, :node(@nodes.size))
+  node = Node { name, kind }
   proof lifelines.later_node_changes_nothing(@nodes, node)
   @nodes.push(node)
 }
@@ -183,7 +174,7 @@ fn Draft.add_sign_off(edit self, name: Str, top_name: Str) {
 // A cord that went straight to a feed would have a load that no breaker is checked for.
 fn Draft.outlet(self, name: Str) -> NodeId {
   node = @names.node_or_fail(name)
-  if @nodes[node].breaker is none { fail Problem.plugged_into_feed(name) }
+  if @nodes[node].kind is :feed { fail Problem.plugged_into_feed(name) }
   node
 }
 

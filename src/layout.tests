@@ -1,5 +1,5 @@
 import ./fixtures { mistake_in, room_of }
-import ./room { Breaker, Device, Node }
+import ./room { Device, Node }
 import ./samples { Sample }
 
 test "every kind of line is read" {
@@ -21,11 +21,11 @@ test "every kind of line is read" {
   expect parsed.continuous == 62.5
   expect parsed.voltage == 208
   expect parsed.nodes == [
-    Node { name: "A" },
-    Node { name: "B" },
-    Node { name: "panel", breaker: Breaker { parent: 1, rating: 100_000 } },
-    Node { name: "pdu#2", breaker: Breaker { parent: 2, rating: 1500 } },
-    Node { name: "ats", breaker: Breaker { parent: 3, rating: 15_000, backup: 0 } },
+    Node { name: "A", kind: :feed },
+    Node { name: "B", kind: :feed },
+    Node { name: "panel", kind: :breaker(rating: 100_000, parent: 1) },
+    Node { name: "pdu#2", kind: :breaker(rating: 1500, parent: 2) },
+    Node { name: "ats", kind: :switch(rating: 15_000, preferred: 3, backup: 0) },
   ]
   expect parsed.devices == [
     Device { name: "web", draw: :milliamps(1250), cords: :dual(2, 3) },

@@ -12,12 +12,14 @@ pub spec fn is_cut_off(nodes: [Node], failed: Int, node: Int) -> Bool {
 
   here = nodes.get(node) else return false
   if node == failed { return true }
-  breaker = here.breaker else return false
-  if breaker.backup is some(backup) and not (backup < node and is_cut_off(nodes, failed, backup)) {
-    return false
+  match here.kind {
+    :feed => false
+    :breaker(_, parent) => parent < node and is_cut_off(nodes, failed, parent)
+    :switch(_, preferred, backup) => preferred < node
+      and backup < node
+      and is_cut_off(nodes, failed, preferred)
+      and is_cut_off(nodes, failed, backup)
   }
-
-  breaker.parent < node and is_cut_off(nodes, failed, breaker.parent)
 }
 
 pub proof fn later_node_changes_nothing(nodes: [Node], added: Node) {
@@ -59,9 +61,11 @@ fn Lifelines.find_next(self, nodes: [Node], node: NodeId) -> NodeId? {
   require nodes[node].fits_at(node)
   claim is_next(nodes, node, result)
 
-  breaker = try nodes[node].breaker
-  backup = breaker.backup else return breaker.parent
-  @nearest_shared(nodes, breaker.parent, backup)
+  match nodes[node].kind {
+    :feed => none
+    :breaker(_, parent) => parent
+    :switch(_, preferred, backup) => @nearest_shared(nodes, preferred, backup)
+  }
 }
 
 // Returns the nearest lifeline that two nodes share, or none if no one failure cuts off both.

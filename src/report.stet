@@ -3,7 +3,7 @@
 import unicode
 import ./audit { Audit, Finding, Reading }
 import ./figures { format_amps }
-import ./room { NodeId, Room, Scenario, feed_count }
+import ./room { Kind, NodeId, Room, Scenario, feed_count }
 import ./wording
 
 const alignments: List<unicode.Align> = [:left, :right, :right, :right, :right, :right]
@@ -37,7 +37,7 @@ pub fn render(room: Room, audited: Audit) -> Text {
 fn count_equipment(room: Room) -> Text {
   claim result.bytes == wording.equipment(room)
 
-  switches = room.nodes.count(node => node.is_switch())
+  switches = room.nodes.count(node => node.kind is :switch(_, _, _))
   var text = (room.nodes.size - feed_count - switches).with_noun("breaker")
   if switches > 0 {
     text += ", {switches.with_noun("transfer switch", "transfer switches")}"
@@ -67,7 +67,7 @@ fn load_row(room: Room, audited: Audit, node: NodeId) -> List<Text> {
   peak = audited.peaks[node]
   [
     room.nodes[node].name,
-    format_or_dash(room.nodes[node].breaker?.rating),
+    format_or_dash(room.nodes[node].rating()),
     format_or_dash(room.limit(node)),
     format_amps(audited.normal_loads[node]),
     format_amps(peak.load),
@@ -83,20 +83,15 @@ fn describe_scenario(room: Room, scenario: Scenario) -> Text {
 
   match scenario {
     :normal => "Normal running"
-    :node_fails(id) => {
-      node = room.nodes[id]
-      kind = if node.breaker is none {
-        "Feed"
-      } else if node.is_switch() {
-        "Transfer switch"
-      } else {
-        "Breaker"
-      }
-
-      "{kind} {node.name} fails"
-    }
+    :node_fails(id) => "{title(room.nodes[id].kind)} {room.nodes[id].name} fails"
     :supply_fails(id, cord) => "Power supply {cord.number} of {room.devices[id].name} fails"
   }
+}
+
+table title(kind: Kind) -> Str {
+  :feed            => "Feed"
+  :breaker(_, _)   => "Breaker"
+  :switch(_, _, _) => "Transfer switch"
 }
 
 fn describe_finding(room: Room, finding: Finding) -> Text {
@@ -126,7 +121,7 @@ fn describe_finding(room: Room, finding: Finding) -> Text {
 }
 
 fn describe_overload(room: Room, overload: Reading) -> Text {
-  limit = room.limit(overload.node) else panic("only a breaker can be overloaded")
+  limit = room.limit(overload.node) else panic("a feed can't be overloaded")
   "{room.nodes[overload.node].name} carries {format_amps(overload.load)}, "
     + "{format_amps(overload.load - limit)} over its limit"
 }

@@ -113,7 +113,7 @@ test "each overload has its own excess, and each dark device its own line" {
 fn model_report(room: Room, audited: Audit) -> List<Text> {
   hundredths = room.continuous.units
   percent = "{hundredths / 100}.{(hundredths % 100).zero_pad(2)}".trim_suffix("0").trim_suffix(".0")
-  breakers = room.nodes.count(node => node.breaker is some(breaker) and breaker.backup is none)
+  breakers = room.nodes.count(node => node.kind is :breaker(_, _))
   switches = match room.nodes.size - 2 - breakers {
     0 => ""
     1 => ", 1 transfer switch"
@@ -151,7 +151,7 @@ fn model_report(room: Room, audited: Audit) -> List<Text> {
 }
 
 fn model_rating(room: Room, node: NodeId) -> Int {
-  room.nodes[node].breaker?.rating else panic("a feed has no rating")
+  wiring.rating_of(room.nodes[node]) else panic("a feed has no rating")
 }
 
 fn model_limit(room: Room, node: NodeId) -> Int {
@@ -173,7 +173,7 @@ fn model_cause(room: Room, scenario: Scenario) -> Text {
   match scenario {
     :normal => "Normal running"
     :node_fails(node) if node < 2 => "Feed {room.nodes[node].name} fails"
-    :node_fails(node) if room.nodes[node].breaker?.backup is not none =>
+    :node_fails(node) if room.nodes[node].kind is :switch(_, _, _) =>
       "Transfer switch {room.nodes[node].name} fails"
     :node_fails(node) => "Breaker {room.nodes[node].name} fails"
     :supply_fails(device, :first) => "Power supply 1 of {room.devices[device].name} fails"

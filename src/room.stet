@@ -9,15 +9,22 @@ pub type DeviceId = Size  // A position in `Room.devices`.
 
 pub const feed_count = 2
 
-// A transfer switch is a breaker with a second input, and its parent is the input that it prefers.
-pub data Breaker { parent: NodeId, rating: Milliamps, backup: NodeId? = none }
+pub type Kind =
+  | feed
+  | breaker(rating: Milliamps, parent: NodeId)
+  | switch(rating: Milliamps, preferred: NodeId, backup: NodeId)
 
-// A point that current flows through. It's a feed if it has no breaker.
-pub data Node { name: Text, breaker: Breaker? = none }
+// A point that current flows through: a feed, a breaker or a transfer switch.
+pub data Node { name: Text, kind: Kind }
 
-pub fn Node.is_switch(self) -> Bool { @breaker is some(breaker) and breaker.backup is not none }
+pub fn Node.rating(self) -> Milliamps? {
+  match @kind {
+    :feed => none
+    :breaker(rating, _) | :switch(rating, _, _) => rating
+  }
+}
 
-// Each cord has a power supply of its own, and is given by the breaker that it plugs into.
+// Each cord has a power supply of its own, and is given by its outlet: the node that it plugs into.
 pub type Cords = single(NodeId) | dual(NodeId, NodeId)
 
 // `accepted_up_to` is the highest node whose failure may leave the device dark, if that risk has
@@ -33,7 +40,7 @@ pub fn Cord.other(self) -> Cord {
   if self == :first { :second } else { :first }
 }
 
-// Returns the breaker that a cord plugs into, or none if the device has no such cord.
+// Returns the node that a cord plugs into, or none if the device has no such cord.
 pub fn Device.outlet(self, cord: Cord) -> NodeId? {
   match (@cords, cord) {
     (:single(outlet), :first) => outlet
@@ -46,11 +53,14 @@ pub fn Device.outlet(self, cord: Cord) -> NodeId? {
 // Normal running, or one single failure.
 pub type Scenario = normal | node_fails(NodeId) | supply_fails(DeviceId, Cord)
 
-// The feeds come first, and each breaker comes after its inputs. So there are no loops, and every
-// input leads back to a feed.
+// The feeds come first, and every other node comes after its inputs. So there are no loops, and
+// every input leads back to a feed.
 pub fn Node.fits_at(self, id: Int) -> Bool {
-  breaker = @breaker else return id < feed_count
-  id >= feed_count and breaker.parent < id and (breaker.backup else breaker.parent) < id
+  match @kind {
+    :feed => id < feed_count
+    :breaker(_, parent) => id >= feed_count and parent < id
+    :switch(_, preferred, backup) => id >= feed_count and preferred < id and backup < id
+  }
 }
 
 pub fn Device.plugs_within(self, node_count: Int) -> Bool {
@@ -103,12 +113,12 @@ pub fn Room.count_sign_offs(self) -> Int {
   @devices.count(device => device.accepted_up_to is not none)
 }
 
-// Returns the most that a breaker may carry continuously, or none for a feed.
+// Returns the most that a breaker or a switch may carry continuously, or none for a feed.
 pub fn Room.limit(self, node: NodeId) -> Milliamps? {
   require node < @nodes.size
 
-  breaker = try @nodes[node].breaker
-  current.derate(breaker.rating, @continuous)
+  rating = try @nodes[node].rating()
+  current.derate(rating, @continuous)
 }
 
 // From here on, `failed` is the node that has failed, or none if they all work.
@@ -128,9 +138,16 @@ pub fn Room.has_power(self, failed: NodeId?, node: NodeId) -> Bool {
 pub spec fn Room.source(self, failed: NodeId?, node: Int) -> NodeId? {
   claim if result is some(input) { input < node < @nodes.size }
 
-  breaker = try @nodes.get(node)?.breaker
-  if breaker.backup is some(backup) and not @is_energized(failed, breaker.parent) { return backup }
-  breaker.parent
+  found = try @nodes.get(node)
+  match found.kind {
+    :feed => none
+    :breaker(_, parent) => parent
+    :switch(_, preferred, backup) => if @is_energized(failed, preferred) {
+      preferred
+    } else {
+      backup
+    }
+  }
 }
 
 // Says whether `node` is `outlet` itself, or is between it and the mains.
@@ -181,7 +198,7 @@ pub fn Room.path(self, failed: NodeId?, outlet: NodeId) -> List<NodeId> {
   }
 
   var path: List<NodeId> = [outlet], at = outlet
-  while @nodes[at].breaker is some(breaker) {
+  loop {
     invariant every node: NodeId {
       if node <= at {
         @leads_through(failed, outlet, node) == @leads_through(failed, at, node)
@@ -192,15 +209,18 @@ pub fn Room.path(self, failed: NodeId?, outlet: NodeId) -> List<NodeId> {
       path.count_of(node) == if node >= at and @leads_through(failed, outlet, node) { 1 } else { 0 }
     }
 
-    at = match breaker.backup {
-      some(backup) if not @has_power(failed, breaker.parent) => backup
-      else => breaker.parent
+    at = match @nodes[at].kind {
+      :feed => return path
+      :breaker(_, parent) => parent
+      :switch(_, preferred, backup) => if @has_power(failed, preferred) {
+        preferred
+      } else {
+        backup
+      }
     }
 
     path.push(at)
   }
-
-  path
 }
 
 // Returns the path of a cord's outlet, which is empty if the device has no such cord.

@@ -1,10 +1,10 @@
 fn small_room() -> Room {
   nodes: List<Node> = [
-    Node { name: "A" },
-    Node { name: "B" },
-    Node { name: "panel", breaker: Breaker { parent: 1, rating: 100_000 } },
-    Node { name: "strip", breaker: Breaker { parent: 2, rating: 20_000 } },
-    Node { name: "ats", breaker: Breaker { parent: 3, rating: 15_000, backup: 0 } },
+    Node { name: "A", kind: :feed },
+    Node { name: "B", kind: :feed },
+    Node { name: "panel", kind: :breaker(rating: 100_000, parent: 1) },
+    Node { name: "strip", kind: :breaker(rating: 20_000, parent: 2) },
+    Node { name: "ats", kind: :switch(rating: 15_000, preferred: 3, backup: 0) },
   ]
   Room(80, nodes, [])
 }

@@ -2,7 +2,7 @@
 // audit say that their answers agree with it. What follows from the rules is proved in theorems/.
 part theorems/loads, theorems/voltage, theorems/limits, theorems/sign_offs
 
-import ./room { Breaker, Cord, Device, DeviceId, NodeId, Room, Scenario }
+import ./room { Cord, Device, DeviceId, NodeId, Room, Scenario }
 
 // What can fail
 
@@ -121,11 +121,20 @@ pub spec fn is_worst_case(room: Room, worst: Scenario, node: Int) -> Bool {
 
 // Limits
 
+// This doesn't call `Node.rating`, or a slip there would change the rules along with the code.
+pub spec fn rating(room: Room, node: Int) -> Int? {
+  found = try room.nodes.get(node)
+  match found.kind {
+    :feed => none
+    :breaker(rated, _) => rated
+    :switch(rated, _, _) => rated
+  }
+}
+
 // A percentage's units are ten-thousandths of the whole.
 pub spec fn is_overloaded(room: Room, scenario: Scenario, node: Int) -> Bool {
-  room.nodes.get(node) is some(found)
-    and found.breaker is some(breaker)
-    and milliamps(room, scenario, node) * 10_000 > breaker.rating * room.continuous.units
+  rating(room, node) is some(rated)
+    and milliamps(room, scenario, node) * 10_000 > rated * room.continuous.units
 }
 
 pub spec fn is_ever_overloaded(room: Room, node: Int) -> Bool {
@@ -136,7 +145,7 @@ pub spec fn is_ever_overloaded(room: Room, node: Int) -> Bool {
 
 // A feed has no limit, and gets 0 here.
 pub spec fn limit(room: Room, node: Int) -> Int {
-  (room.nodes.get(node)?.breaker?.rating else 0) * room.continuous.units / 10_000
+  (rating(room, node) else 0) * room.continuous.units / 10_000
 }
 
 pub spec fn headroom(room: Room, scenario: Scenario, node: Int) -> Int {
@@ -151,9 +160,13 @@ pub spec fn is_at_or_below(room: Room, node: Int, top: Int) -> Bool {
   claim if result { top <= node }
 
   if node == top { return true }
-  breaker = room.nodes.get(node)?.breaker else return false
-  is_at_or_below(room, breaker.parent, top)
-    or (breaker.backup is some(backup) and is_at_or_below(room, backup, top))
+  found = room.nodes.get(node) else return false
+  match found.kind {
+    :feed => false
+    :breaker(_, parent) => is_at_or_below(room, parent, top)
+    :switch(_, preferred, backup) =>
+      is_at_or_below(room, preferred, top) or is_at_or_below(room, backup, top)
+  }
 }
 
 // Says that a device's `accept` line describes this failure.

@@ -70,29 +70,31 @@ pub spec fn states_feeds(statement: Words, nodes: [Node]) -> Bool {
   statement is [_, first, second] and names(nodes, first, 0) and names(nodes, second, 1)
 }
 
-pub spec fn states_breaker(statement: Words, nodes: [Node], node: Node) -> Bool {
-  [keyword, name, rating, link, parent, ..] = statement else return false
-  breaker = node.breaker else return false
-  has_backup = match breaker.backup {
-    none => keyword == "breaker" and statement.size == 5
-    some(backup) =>
-      keyword == "transfer" and statement.size == 6 and names(nodes, statement[5], backup)
+pub spec fn states_breaker_or_switch(statement: Words, nodes: [Node], node: Node) -> Bool {
+  [keyword, name, rating_word, link, first_input, ..] = statement else return false
+  has_kind = match node.kind {
+    :feed => false
+    :breaker(rating, parent) => keyword == "breaker"
+      and statement.size == 5
+      and figures.spells_milliamps(rating_word, rating)
+      and names(nodes, first_input, parent)
+    :switch(rating, preferred, backup) => keyword == "transfer"
+      and statement.size == 6
+      and figures.spells_milliamps(rating_word, rating)
+      and names(nodes, first_input, preferred)
+      and names(nodes, statement[5], backup)
   }
 
-  name == node.name.bytes
-    and figures.spells_milliamps(rating, breaker.rating)
-    and link == "from"
-    and names(nodes, parent, breaker.parent)
-    and has_backup
+  name == node.name.bytes and link == "from" and has_kind
 }
 
 pub spec fn states_device(statement: Words, nodes: [Node], device: Device) -> Bool {
   if statement.size < 5 { return false }
   has_cords = match device.cords {
-    :single(only) => statement.size == 5 and names_breaker(nodes, statement[4], only)
+    :single(only) => statement.size == 5 and names_outlet(nodes, statement[4], only)
     :dual(first, second) => statement.size == 6
-      and names_breaker(nodes, statement[4], first)
-      and names_breaker(nodes, statement[5], second)
+      and names_outlet(nodes, statement[4], first)
+      and names_outlet(nodes, statement[5], second)
   }
 
   statement[1] == device.name.bytes
@@ -107,8 +109,8 @@ pub spec fn states_sign_off(statement: Words, nodes: [Node], device: Device) -> 
   name == device.name.bytes and up == "up" and to == "to" and names(nodes, top_name, top)
 }
 
-pub spec fn names_breaker(nodes: [Node], word: [u8], id: Int) -> Bool {
-  names(nodes, word, id) and nodes[id].breaker is not none
+pub spec fn names_outlet(nodes: [Node], word: [u8], id: Int) -> Bool {
+  names(nodes, word, id) and nodes[id].kind is not :feed
 }
 
 pub spec fn has_continuous(stated: [Words], continuous: Percent?) -> Bool {
@@ -127,12 +129,14 @@ pub spec fn has_voltage(stated: [Words], voltage: Volts?) -> Bool {
   }
 }
 
-pub spec fn has_nodes(feeds: [Words], breakers: [Words], nodes: [Node]) -> Bool {
-  if nodes.is_empty() { return feeds.is_empty() and breakers.is_empty() }
+pub spec fn has_nodes(feeds: [Words], below_feeds: [Words], nodes: [Node]) -> Bool {
+  if nodes.is_empty() { return feeds.is_empty() and below_feeds.is_empty() }
   feeds.size == 1
     and states_feeds(feeds[0], nodes)
-    and nodes.size == feed_count + breakers.size
-    and every at, statement in breakers { states_breaker(statement, nodes, nodes[feed_count + at]) }
+    and nodes.size == feed_count + below_feeds.size
+    and every at, statement in below_feeds {
+      states_breaker_or_switch(statement, nodes, nodes[feed_count + at])
+    }
 }
 
 pub spec fn has_devices(stated: [Words], nodes: [Node], devices: [Device]) -> Bool {

@@ -1,19 +1,25 @@
 // Wires nodes and devices at random, for every test that generates a room. Each test chooses its
 // own figures, and what its devices may plug into.
 import ./figures { Milliamps }
-import ./room { Breaker, Cords, Device, Node, NodeId }
+import ./room { Cords, Device, Kind, Node, NodeId }
 
 // Picks one or two nodes, as a node's inputs or a device's outlets. A pick wraps around if there
 // aren't that many to pick from.
 pub type Picks = (u8, u8?)
 
-pub fn two_feeds() -> List<Node> { [Node { name: "A" }, Node { name: "B" }] }
+pub fn two_feeds() -> List<Node> {
+  [Node { name: "A", kind: :feed }, Node { name: "B", kind: :feed }]
+}
 
 // Adds a breaker below any one of the nodes, or a switch below any two.
 pub fn add_node(edit nodes: List<Node>, name: Str, rating: Milliamps, picks: Picks) {
-  (first, second) = picks
-  backup: NodeId? = second.map(pick => Int(pick) % nodes.size)
-  nodes.push(Node { name, breaker: Breaker { parent: Int(first) % nodes.size, rating, backup } })
+  first = Int(picks.0) % nodes.size
+  kind: Kind = match picks.1 {
+    none => :breaker(rating, first)
+    some(second) => :switch(rating, first, Int(second) % nodes.size)
+  }
+
+  nodes.push(Node { name, kind })
 }
 
 // Plugs one or two cords into any of the nodes from `first_outlet` on.
@@ -38,8 +44,18 @@ pub fn pick_top(pick: u8, nodes: [Node], device: Device) -> NodeId? {
 
 // The input that's preferred comes first.
 pub fn inputs(node: Node) -> List<NodeId> {
-  breaker = node.breaker else return []
-  if breaker.backup is some(backup) { [breaker.parent, backup] } else { [breaker.parent] }
+  match node.kind {
+    :feed => []
+    :breaker(_, parent) => [parent]
+    :switch(_, preferred, backup) => [preferred, backup]
+  }
+}
+
+pub fn rating_of(node: Node) -> Milliamps? {
+  match node.kind {
+    :feed => none
+    :breaker(rating, _) | :switch(rating, _, _) => rating
+  }
 }
 
 pub fn outlets(device: Device) -> List<NodeId> {
@@ -53,7 +69,7 @@ pub fn outlets(device: Device) -> List<NodeId> {
 pub fn spread_power(nodes: [Node], failed: NodeId?) -> List<Bool> {
   var has_power = List<Bool>()
   for id, node in nodes {
-    is_supplied = node.breaker is none or inputs(node).any(input => has_power[input])
+    is_supplied = node.kind is :feed or inputs(node).any(input => has_power[input])
     has_power.push(is_supplied and failed != id)
   }
 

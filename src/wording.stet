@@ -1,7 +1,7 @@
 // What the report has to say, with each figure taken from the rules and not from the audit. None of
 // this runs: the claims in report say that its text agrees with it.
 import ./audit { Finding }
-import ./room { Node, Room, Scenario, feed_count }
+import ./room { Room, Scenario, feed_count }
 import ./rules
 
 pub spec fn amps(milliamps: Int) -> [u8] { fixed_point_text(milliamps, 3) + " A" }
@@ -14,10 +14,8 @@ spec fn device_name(room: Room, device: Int) -> [u8] {
   if room.devices.get(device) is some(found) { found.name.bytes } else { [] }
 }
 
-spec fn has_two_inputs(node: Node) -> Bool { node.breaker?.backup is not none }
-
 pub spec fn equipment(room: Room) -> [u8] {
-  switches = room.nodes.count(node => has_two_inputs(node))
+  switches = room.nodes.count(node => node.kind is :switch(_, _, _))
   switch_count: [u8] = match switches {
     0 => ""
     1 => ", " + decimal_with_commas(switches) + " transfer switch"
@@ -38,7 +36,7 @@ pub spec fn cause(room: Room, scenario: Scenario) -> [u8] {
   match scenario {
     :normal => "Normal running"
     :node_fails(node) if node < feed_count => "Feed " + node_name(room, node) + " fails"
-    :node_fails(node) if room.nodes.get(node) is some(found) and has_two_inputs(found) =>
+    :node_fails(node) if room.nodes.get(node) is some(found) and found.kind is :switch(_, _, _) =>
       "Transfer switch " + node_name(room, node) + " fails"
     :node_fails(node) => "Breaker " + node_name(room, node) + " fails"
     :supply_fails(device, :first) => "Power supply 1 of " + device_name(room, device) + " fails"
@@ -54,8 +52,8 @@ pub spec fn is_header(row: [Text]) -> Bool {
 pub spec fn is_row(room: Room, node: Int, worst: Scenario, row: [Text]) -> Bool {
   [name, rating, limit, normal_load, worst_load, headroom, worst_case] = row else return false
   found = room.nodes.get(node) else return false
-  has_limits = if found.breaker is some(breaker) {
-    rating.bytes == amps(breaker.rating)
+  has_limits = if rules.rating(room, node) is some(rated) {
+    rating.bytes == amps(rated)
       and limit.bytes == amps(rules.limit(room, node))
       and headroom.bytes == amps(rules.headroom(room, worst, node))
   } else {

@@ -8,16 +8,16 @@ pub proof fn a_load_is_rounded_once(room: Room, scenario: Scenario, node: NodeId
     <= ticks_per_milliamp(room) * milliamps(room, scenario, node)
 }
 
-// A breaker's headroom is negative exactly when something overloads it, and it's never more than
-// the unrounded limit less any unrounded load.
-pub proof fn headroom_is_real(room: Room, worst: Scenario, node: NodeId, breaker: Breaker) {
-  require node < room.nodes.size and room.nodes[node].breaker == breaker
+// A breaker's or a switch's headroom is negative exactly when something overloads it, and it's
+// never more than the unrounded limit less any unrounded load.
+pub proof fn headroom_is_real(room: Room, worst: Scenario, node: NodeId, rated: Int) {
+  require rating(room, node) == rated
   require is_worst_case(room, worst, node)
   claim (headroom(room, worst, node) < 0) == is_ever_overloaded(room, node)
   claim every scenario: Scenario {
     if can_happen(room, scenario) {
       (load(room, scenario, node) + ticks_per_milliamp(room) * headroom(room, worst, node)) * 10_000
-        <= ticks_per_milliamp(room) * breaker.rating * room.continuous.units
+        <= ticks_per_milliamp(room) * rated * room.continuous.units
     }
   }
 }

@@ -53,9 +53,10 @@ pub proof fn switch_uses_one_input(
   preferred: NodeId,
   backup: NodeId,
 ) {
-  require room.nodes.get(switch)?.breaker is some(breaker)
-    and breaker.parent == preferred
-    and breaker.backup == backup
+  require switch < room.nodes.size
+  require room.nodes[switch].kind is :switch(_, first, second)
+    and first == preferred
+    and second == backup
   require room.is_energized(failed_node(scenario), switch)
   claim every node: NodeId {
     supplied_by(room, scenario, node).count_of(switch)
