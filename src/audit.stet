@@ -1,9 +1,9 @@
 // Tries every single failure, and collects what goes wrong.
 import ./current
 import ./flow { Network }
-import ./risks
 import ./room { DeviceId, NodeId, Room, Scenario }
 import ./rules
+import ./sign_offs
 
 // The loads in this module are in milliamps.
 pub data Reading { node: NodeId, load: Int }
@@ -185,7 +185,7 @@ pub spec fn Audit.has_loads_of(self, room: Room) -> Bool {
     }
 }
 
-pub spec fn Audit.has_risks_of(self, room: Room) -> Bool {
+pub spec fn Audit.has_accepted_failures_of(self, room: Room) -> Bool {
   @accepted_failures.size == room.devices.size and every device, count in @accepted_failures {
     count == rules.accepted_failure_count(room, device)
   }
@@ -195,7 +195,7 @@ pub spec fn Audit.is_true_of(self, room: Room) -> Bool {
   @passes() == rules.passes(room)
     and @has_findings_of(room)
     and @has_loads_of(room)
-    and @has_risks_of(room)
+    and @has_accepted_failures_of(room)
 }
 
 pub fn run(room: Room) -> Audit {
@@ -203,7 +203,7 @@ pub fn run(room: Room) -> Audit {
   claim result.passes() == rules.passes(room)
   claim result.has_findings_of(room)
   claim result.has_loads_of(room)
-  claim result.has_risks_of(room)
+  claim result.has_accepted_failures_of(room)
 
   // Nobody approves a room in which an unrounded load could exceed an unrounded limit.
   claim if result.passes() {
@@ -254,7 +254,7 @@ pub fn run(room: Room) -> Audit {
   prove if findings.is_empty() { not must_report(room, :normal) }
   prove if not findings.is_empty() { not rules.survives(room, findings[0].scenario) }
   accepted_failures =
-    List.filled_by(room.devices.size, device => risks.count_accepted_failures(room, device))
+    List.filled_by(room.devices.size, device => sign_offs.count_accepted_failures(room, device))
   Audit { normal_loads, peaks, findings, accepted_failures }
 }
 
@@ -268,7 +268,7 @@ fn examine(network: Network, scenario: Scenario, readings: [Reading]) -> Finding
 
   overloads = readings.filter(reading => is_over_limit(network.room, reading))
   var dark = network.dark_devices(scenario)
-  dark.retain(device => not risks.is_accepted(network.room, scenario, device))
+  dark.retain(device => not sign_offs.is_accepted(network.room, scenario, device))
   if overloads.is_empty() and dark.is_empty() { return none }
   prove if not dark.is_empty() { dark.has(dark[0]) }
   prove if not overloads.is_empty() { must_list(network.room, scenario, overloads[0].node) }

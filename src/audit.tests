@@ -110,7 +110,7 @@ fn model_outcome(room: Room, scenario: Scenario) -> Outcome {
 }
 
 fn model_accepts(room: Room, scenario: Scenario, device: DeviceId) -> Bool {
-  top = room.devices[device].accepted_up_to else return false
+  top = room.devices[device].signed_off_up_to else return false
   var is_covered = List<Bool>()
   for id, node in room.nodes {
     is_covered.push(id == top or wiring.inputs(node).any(input => is_covered[input]))
@@ -174,7 +174,7 @@ test "the audit matches a slow model" (
   ratings_and_inputs: List<(Rating, Picks)>,
   voltage: figures.Volts?,
   plugs: List<(Amount, Bool, Picks)>,
-  sign_offs: List<u8?>,
+  top_picks: List<u8?>,
 ) {
   var nodes = wiring.two_feeds()
   for (rating, picks) in ratings_and_inputs { wiring.add_node(edit nodes, "", rating, picks) }
@@ -197,8 +197,8 @@ test "the audit matches a slow model" (
 
   // A device is signed off up to any one of the nodes whose failure leaves it dark.
   for id, edit device in devices {
-    some(some(pick)) = sign_offs.get(id) else continue
-    device.accepted_up_to = wiring.pick_top(pick, nodes, device)
+    some(some(pick)) = top_picks.get(id) else continue
+    device.signed_off_up_to = wiring.pick_top(pick, nodes, device)
   }
 
   signed = Room(continuous, nodes, devices, voltage)

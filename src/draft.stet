@@ -67,11 +67,11 @@ pub spec fn Draft.follows(self, before: Draft, statement: Words) -> Bool {
     @devices.last() is some(device)
       and @devices == before.devices + [device]
       and syntax.states_device(statement, @nodes, device)
-      and device.accepted_up_to is none
+      and device.signed_off_up_to is none
   } else if syntax.begins(statement, "accept") {
     any id, device in @devices {
       @devices == before.devices.with_item_at(id, device)
-        and before.devices.get(id) == Device { ..device, accepted_up_to: none }
+        and before.devices.get(id) == Device { ..device, signed_off_up_to: none }
         and syntax.states_sign_off(statement, @nodes, device)
     }
   } else {
@@ -158,7 +158,7 @@ fn Draft.add_device(edit self, name: Str, draw_word: Str, cords: Cords) {
 fn Draft.add_sign_off(edit self, name: Str, top_name: Str) {
   id = @names.device_or_fail(name)
   top = @names.node_or_fail(top_name)
-  if @devices[id].accepted_up_to is not none { fail Problem.accepted_twice(name) }
+  if @devices[id].signed_off_up_to is not none { fail Problem.signed_off_twice(name) }
 
   @lifelines.catch_up(@nodes)
   goes_dark = match @devices[id].cords {
@@ -168,7 +168,7 @@ fn Draft.add_sign_off(edit self, name: Str, top_name: Str) {
   }
 
   if not goes_dark { fail Problem.stale_sign_off(name, top_name) }
-  @devices[id].accepted_up_to = top
+  @devices[id].signed_off_up_to = top
 }
 
 // A cord that went straight to a feed would have a load that no breaker is checked for.

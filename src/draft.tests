@@ -60,7 +60,7 @@ test "a sign-off has to name a device, and a failure that leaves it dark" {
     ("accept new up to a\ndevice new 1A on a", :unknown_device("new")),
     ("accept kvm up to kvm", :unknown_source("kvm")),
     ("accept kvm up to b\nbreaker b 1A from B", :unknown_source("b")),
-    ("accept tape up to A", :accepted_twice("tape")),
+    ("accept tape up to A", :signed_off_twice("tape")),
     ("accept kvm up to a", :stale_sign_off("kvm", "a")),
     ("accept kvm up to B\nnonsense", :stale_sign_off("kvm", "B")),
     ("accept web up to a", :stale_sign_off("web", "a")),
@@ -72,7 +72,7 @@ test "a sign-off has to name a device, and a failure that leaves it dark" {
 test "a sign-off is refused exactly if its failure leaves the device powered" (sample: Sample) {
   described = samples.describe(sample)
   nodes = described.room.nodes
-  device = described.room.devices.last_where(listed => listed.accepted_up_to is none) else return
+  device = described.room.devices.last_where(listed => listed.signed_off_up_to is none) else return
   for top, node in nodes {
     mistake = mistake_in("{described.file()}\naccept {device.name} up to {node.name}")
     if wiring.goes_dark(nodes, device, top) {

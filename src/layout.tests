@@ -29,7 +29,7 @@ test "every kind of line is read" {
   ]
   expect parsed.devices == [
     Device { name: "web", draw: :milliamps(1250), cords: :dual(2, 3) },
-    Device { name: "kvm", draw: :milliamps(0), cords: :single(3), accepted_up_to: 2 },
+    Device { name: "kvm", draw: :milliamps(0), cords: :single(3), signed_off_up_to: 2 },
     Device { name: "gpu", draw: :watts(1040), cords: :single(4) },
   ]
 }

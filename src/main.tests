@@ -226,7 +226,7 @@ test "a stale sign-off gets no verdict" with scenarios {
 
 test "a second sign-off gets no verdict" with scenarios {
   twice = "device mgmt 250mA on rack-a\naccept mgmt up to rack-a\n\naccept mgmt up to A\n"
-  expect run_on(two_racks + twice) == refused("line 8", :accepted_twice("mgmt"))
+  expect run_on(two_racks + twice) == refused("line 8", :signed_off_twice("mgmt"))
 }
 
 // Watts and the voltage

@@ -31,7 +31,7 @@ pub type Problem =
   | plugged_into_feed(Text)
   | too_much_draw
   | unknown_device(Text)
-  | accepted_twice(Text)
+  | signed_off_twice(Text)
   | stale_sign_off(device: Text, top: Text)
 
 // `file` is a position among the files, and `line` counts from 1 within that file.
@@ -79,7 +79,7 @@ fn Problem.message(self) -> Text {
     :plugged_into_feed(name) => "`{name}` is a feed, and a device has to plug into a breaker"
     :too_much_draw => "the draws add up to more than {figures.max_milliamps}mA"
     :unknown_device(name) => "no device named `{name}` comes before this line"
-    :accepted_twice(name) => "there's already an `accept` line for `{name}`"
+    :signed_off_twice(name) => "there's already an `accept` line for `{name}`"
     :stale_sign_off(device, top) =>
       "`{device}` doesn't go dark when `{top}` fails, so there's no such risk to accept"
   }

@@ -47,7 +47,7 @@ test "each problem has its message" {
     ),
     (:plugged_into_feed("B"), "`B` is a feed, and a device has to plug into a breaker"),
     (:unknown_device("new"), "no device named `new` comes before this line"),
-    (:accepted_twice("mgmt"), "there's already an `accept` line for `mgmt`"),
+    (:signed_off_twice("mgmt"), "there's already an `accept` line for `mgmt`"),
     (
       :stale_sign_off("kvm", "A"),
       "`kvm` doesn't go dark when `A` fails, so there's no such risk to accept",

@@ -1,5 +1,5 @@
-// Writes an audit for people to read: each node's loads, what goes wrong, the risks that are
-// accepted, and the verdict.
+// Writes an audit for people to read: each node's loads, what goes wrong, the sign-offs, and the
+// verdict.
 import unicode
 import ./audit { Audit, Finding, Reading }
 import ./figures { format_amps }
@@ -14,7 +14,7 @@ pub fn render(room: Room, audited: Audit) -> Text {
     == wording.summary(room, room.continuous.text().without_trailing_zeros())
       + unicode.format_table(load_rows(room, audited), alignments).bytes
       + wording.sections(room, audited.findings)
-      + wording.accepted_risks(room)
+      + wording.sign_off_section(room)
       + "\n"
       + wording.verdict(room)
       + "\n"
@@ -29,7 +29,7 @@ pub fn render(room: Room, audited: Audit) -> Text {
     report += "\n{describe_finding(room, finding)}"
   }
 
-  report += describe_risks(room, audited)
+  report += describe_sign_offs(room, audited)
   report += "\n{verdict(room, audited)}\n"
   report
 }
@@ -126,18 +126,18 @@ fn describe_overload(room: Room, overload: Reading) -> Text {
     + "{format_amps(overload.load - limit)} over its limit"
 }
 
-fn describe_risks(room: Room, audited: Audit) -> Text {
-  proved require audited.has_risks_of(room)
-  claim result.bytes == wording.accepted_risks(room)
+fn describe_sign_offs(room: Room, audited: Audit) -> Text {
+  proved require audited.has_accepted_failures_of(room)
+  claim result.bytes == wording.sign_off_section(room)
 
   if room.count_sign_offs() == 0 { return "" }
   var text = "\nAccepted risks:\n"
   spec heading = text.bytes
   for id, device in room.devices {
     invariant text.bytes
-      == heading + range_list(0, id).flat_map(listed => wording.accepted_line(room, listed))
+      == heading + range_list(0, id).flat_map(listed => wording.sign_off_line(room, listed))
 
-    top = device.accepted_up_to else continue
+    top = device.signed_off_up_to else continue
     failures = audited.accepted_failures[id].with_noun("failure")
     text += "  ACCEPTED  {device.name} goes dark in {failures}, up to {room.nodes[top].name}\n"
   }

@@ -141,7 +141,7 @@ fn model_report(room: Room, audited: Audit) -> List<Text> {
   }
 
   for id, device in room.devices {
-    top = device.accepted_up_to else continue
+    top = device.signed_off_up_to else continue
     if not lines.has("Accepted risks:") { lines += ["", "Accepted risks:"] }
     failures = audited.accepted_failures[id].with_noun("failure")
     lines.push("ACCEPTED {device.name} goes dark in {failures}, up to {room.nodes[top].name}")
@@ -183,14 +183,14 @@ fn model_cause(room: Room, scenario: Scenario) -> Text {
 
 // It counts the overloaded breakers from the table, so the two have to agree.
 fn model_verdict(room: Room, audited: Audit) -> Text {
-  var overloaded = 0, dark = 0, accepted = 0, failures = room.nodes.size
+  var overloaded = 0, dark = 0, sign_offs = 0, failures = room.nodes.size
   for node in 2..room.nodes.size {
     if audited.peaks[node].load > model_limit(room, node) { overloaded += 1 }
   }
 
   for id, device in room.devices {
     if audited.findings.any(finding => finding.dark.has(id)) { dark += 1 }
-    if device.accepted_up_to is not none { accepted += 1 }
+    if device.signed_off_up_to is not none { sign_offs += 1 }
     failures += wiring.outlets(device).size
   }
 
@@ -200,8 +200,13 @@ fn model_verdict(room: Room, audited: Audit) -> Text {
     "FAIL: {overloaded.with_noun("overloaded breaker")} and {dark.with_noun("dark device")}"
   }
 
-  risks = if accepted == 0 { "" } else { " apart from {accepted.with_noun("accepted risk")}," }
-  "{counts},{risks} in normal running and {failures.with_noun("single failure")}."
+  exception = if sign_offs == 0 {
+    ""
+  } else {
+    " apart from {sign_offs.with_noun("accepted risk")},"
+  }
+
+  "{counts},{exception} in normal running and {failures.with_noun("single failure")}."
 }
 
 test "every word of the report matches a plain model" (sample: Sample) {

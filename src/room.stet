@@ -27,9 +27,9 @@ pub fn Node.rating(self) -> Milliamps? {
 // Each cord has a power supply of its own, and is given by its outlet: the node that it plugs into.
 pub type Cords = single(NodeId) | dual(NodeId, NodeId)
 
-// `accepted_up_to` is the highest node whose failure may leave the device dark, if that risk has
-// been signed off.
-pub data Device { name: Text, draw: Draw, cords: Cords, accepted_up_to: NodeId? = none }
+// A sign-off is an `accept` line, and a blackout that it describes is accepted. If the device has
+// one, `signed_off_up_to` is the highest node whose failure may leave it dark.
+pub data Device { name: Text, draw: Draw, cords: Cords, signed_off_up_to: NodeId? = none }
 
 pub table Cord | number: Int {
   first        | 1
@@ -72,7 +72,7 @@ pub fn Device.plugs_within(self, node_count: Int) -> Bool {
 
 // A sign-off is stale unless the failure that it names cuts off every cord.
 pub spec fn Device.has_stale_sign_off(self, nodes: [Node]) -> Bool {
-  top = @accepted_up_to else return false
+  top = @signed_off_up_to else return false
   match @cords {
     :single(only) => not is_cut_off(nodes, top, only)
     :dual(first, second) => not (is_cut_off(nodes, top, first) and is_cut_off(nodes, top, second))
@@ -110,7 +110,7 @@ pub fn Room.new(
 }
 
 pub fn Room.count_sign_offs(self) -> Int {
-  @devices.count(device => device.accepted_up_to is not none)
+  @devices.count(device => device.signed_off_up_to is not none)
 }
 
 // Returns the most that a breaker or a switch may carry continuously, or none for a feed.

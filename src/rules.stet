@@ -171,7 +171,7 @@ pub spec fn is_at_or_below(room: Room, node: Int, top: Int) -> Bool {
 
 // Says that a device's `accept` line describes this failure.
 pub spec fn is_signed_off(room: Room, scenario: Scenario, device: Int) -> Bool {
-  top = room.devices.get(device)?.accepted_up_to else return false
+  top = room.devices.get(device)?.signed_off_up_to else return false
   match scenario {
     :normal => false
     :node_fails(node) => is_at_or_below(room, node, top)

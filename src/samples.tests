@@ -66,9 +66,9 @@ pub fn describe(sample: Sample) -> Described {
       for input in wiring.inputs(nodes[nodes.size - 1]) { words.push(nodes[input].name) }
     } else if line.entry is :accept(device_pick, top_pick) and not devices.is_empty() {
       edit device = devices[Int(device_pick) % devices.size]
-      if device.accepted_up_to is none and wiring.pick_top(top_pick, nodes, device) is some(top) {
+      if device.signed_off_up_to is none and wiring.pick_top(top_pick, nodes, device) is some(top) {
         words = ["accept", device.name, "up", "to", nodes[top].name]
-        device.accepted_up_to = top
+        device.signed_off_up_to = top
       }
     } else if line.entry is :voltage(volts) and voltage is none {
       words = ["voltage", "{volts}V"]

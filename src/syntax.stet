@@ -105,7 +105,7 @@ pub spec fn states_device(statement: Words, nodes: [Node], device: Device) -> Bo
 
 pub spec fn states_sign_off(statement: Words, nodes: [Node], device: Device) -> Bool {
   [_, name, up, to, top_name] = statement else return false
-  top = device.accepted_up_to else return false
+  top = device.signed_off_up_to else return false
   name == device.name.bytes and up == "up" and to == "to" and names(nodes, top_name, top)
 }
 
@@ -146,12 +146,12 @@ pub spec fn has_devices(stated: [Words], nodes: [Node], devices: [Device]) -> Bo
 
 // These may come in any order.
 pub spec fn has_sign_offs(stated: [Words], nodes: [Node], devices: [Device]) -> Bool {
-  stated.size == devices.count(device => device.accepted_up_to is not none)
+  stated.size == devices.count(device => device.signed_off_up_to is not none)
     and (every statement in stated {
       any device in devices { states_sign_off(statement, nodes, device) }
     })
     and every device in devices {
-      if device.accepted_up_to is not none {
+      if device.signed_off_up_to is not none {
         any statement in stated { states_sign_off(statement, nodes, device) }
       }
     }

@@ -95,12 +95,12 @@ pub spec fn sections(room: Room, findings: [Finding]) -> [u8] {
   findings.flat_map(finding => "\n".bytes + section(room, finding))
 }
 
-spec fn risk_count(room: Room) -> Int {
-  room.devices.count(device => device.accepted_up_to is not none)
+spec fn sign_off_count(room: Room) -> Int {
+  room.devices.count(device => device.signed_off_up_to is not none)
 }
 
-pub spec fn accepted_line(room: Room, device: Int) -> [u8] {
-  top = room.devices.get(device)?.accepted_up_to else return []
+pub spec fn sign_off_line(room: Room, device: Int) -> [u8] {
+  top = room.devices.get(device)?.signed_off_up_to else return []
   "  ACCEPTED  "
     + device_name(room, device)
     + " goes dark in "
@@ -110,10 +110,10 @@ pub spec fn accepted_line(room: Room, device: Int) -> [u8] {
     + "\n"
 }
 
-pub spec fn accepted_risks(room: Room) -> [u8] {
-  if risk_count(room) == 0 { return [] }
+pub spec fn sign_off_section(room: Room) -> [u8] {
+  if sign_off_count(room) == 0 { return [] }
   "\nAccepted risks:\n".bytes
-    + range_list(0, room.devices.size).flat_map(device => accepted_line(room, device))
+    + range_list(0, room.devices.size).flat_map(device => sign_off_line(room, device))
 }
 
 spec fn counted(count: Int, noun: [u8]) -> [u8] {
@@ -121,10 +121,10 @@ spec fn counted(count: Int, noun: [u8]) -> [u8] {
 }
 
 pub spec fn verdict(room: Room) -> [u8] {
-  exception: [u8] = if risk_count(room) == 0 {
+  exception: [u8] = if sign_off_count(room) == 0 {
     ""
   } else {
-    "apart from " + counted(risk_count(room), "accepted risk") + ", "
+    "apart from " + counted(sign_off_count(room), "accepted risk") + ", "
   }
 
   scope = ", "

@@ -14,7 +14,7 @@ pub proof fn sign_off_changes_nothing_else(
   require signed.continuous == room.continuous and signed.nodes == room.nodes
   require signed.voltage == room.voltage
   require signed.devices
-    == room.devices.with_item_at(device, Device { ..room.devices[device], accepted_up_to: top })
+    == room.devices.with_item_at(device, Device { ..room.devices[device], signed_off_up_to: top })
   claim every node: NodeId {
     load(signed, scenario, node) == load(room, scenario, node)
       and is_overloaded(signed, scenario, node) == is_overloaded(room, scenario, node)
@@ -38,7 +38,7 @@ pub proof fn sign_off_changes_nothing_else(
 // A sign-off is for a blackout that can really happen, and never stretches to a failure further up,
 // which takes the power from the node that it names.
 pub proof fn sign_off_stops_at_its_node(room: Room, device: DeviceId, top: NodeId) {
-  require room.devices.get(device)?.accepted_up_to == top
+  require room.devices.get(device)?.signed_off_up_to == top
   claim is_accepted_blackout(room, :node_fails(top), device)
   claim every failed: NodeId {
     if failed != top and not room.is_energized(failed, top) {

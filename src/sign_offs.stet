@@ -1,4 +1,4 @@
-// Which blackouts an `accept` line excuses.
+// Which blackouts are accepted, because a sign-off describes them.
 import ./flow
 import ./lifelines { is_cut_off }
 import ./room { DeviceId, NodeId, Room, Scenario }
@@ -7,7 +7,7 @@ import ./rules
 pub fn is_accepted(room: Room, scenario: Scenario, device: DeviceId) -> Bool {
   claim result == rules.is_accepted_blackout(room, scenario, device)
 
-  top = room.devices[device].accepted_up_to else return false
+  top = room.devices[device].signed_off_up_to else return false
   if not flow.is_dark(room, scenario, device) { return false }
   match scenario {
     :normal => false
@@ -41,7 +41,7 @@ proof fn later_is_below(room: Room, outlet: NodeId, node: NodeId, top: NodeId) {
 pub fn count_accepted_failures(room: Room, device: DeviceId) -> Int {
   claim result == rules.accepted_failure_count(room, device)
 
-  if room.devices[device].accepted_up_to is none { return 0 }
+  if room.devices[device].signed_off_up_to is none { return 0 }
   path = room.cord_path(none, device, :first)
   upstream = path.count(node => is_accepted(room, :node_fails(node), device))
   prove every node: NodeId {
