@@ -69,7 +69,7 @@ fn Lifelines.find_next(self, nodes: [Node], node: NodeId) -> NodeId? {
 }
 
 // Returns the nearest lifeline that two nodes share, or none if no one failure cuts off both.
-pub fn Lifelines.nearest_shared(self, nodes: [Node], first: NodeId, second: NodeId) -> NodeId? {
+fn Lifelines.nearest_shared(self, nodes: [Node], first: NodeId, second: NodeId) -> NodeId? {
   proved require @are_true_of(nodes)
   require first < @next.size and second < @next.size
   claim if result is some(shared) { shared <= first }
