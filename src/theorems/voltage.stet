@@ -39,4 +39,15 @@ pub proof fn voltage_leaves_amps_alone(room: Room, with_voltage: Room, scenario:
       device => device_load_at(with_voltage, scenario, device, node),
     )
   }
+
+  prove every node: NodeId {
+    milliamps(with_voltage, scenario, node) == milliamps(room, scenario, node)
+  } by {
+    finer_ticks_round_the_same(load(room, scenario, node), volts)
+  }
+}
+
+proof fn finer_ticks_round_the_same(halves: Int, volts: Int) {
+  require volts >= 1
+  claim (volts * halves).ceil_div(2 * volts) == halves.ceil_div(2)
 }
