@@ -14,13 +14,14 @@ fn ticks_per_milliamp(voltage: Volts?) -> Int { 2 * (voltage else 1) }
 // A watt draws 1000 / volts milliamps, so the volts cancel.
 const ticks_per_watt = 2 * 1000
 
-// The result is always even, so two cords can share it exactly.
-pub fn to_ticks(draw: Draw, voltage: Volts?) -> Ticks {
+// Returns exactly half of a draw. The audit needs both that and the whole, and doubling an i128 is
+// quicker than halving one. Half a milliamp is one tick for each volt.
+pub fn half_in_ticks(draw: Draw, voltage: Volts?) -> Ticks {
   proved require draw is :milliamps(_) or voltage is not none
 
   match draw {
-    :milliamps(milliamps) => i128(milliamps) * ticks_per_milliamp(voltage)
-    :watts(watts) => i128(watts) * ticks_per_watt
+    :milliamps(milliamps) => i128(milliamps) * (voltage else 1)
+    :watts(watts) => i128(watts) * (ticks_per_watt / 2)
   }
 }
 

@@ -29,8 +29,8 @@ fn cord_load(room: Room, scenario: Scenario, device: DeviceId, cord: Cord) -> Ti
   claim result == rules.cord_load(room, scenario, device, cord)
 
   if not is_live(room, scenario, device, cord) { return 0 }
-  draw = current.to_ticks(room.devices[device].draw, room.voltage)
-  if is_live(room, scenario, device, cord.other()) { draw / 2 } else { draw }
+  half = current.half_in_ticks(room.devices[device].draw, room.voltage)
+  if is_live(room, scenario, device, cord.other()) { half } else { 2 * half }
 }
 
 spec fn depends_on(room: Room, device: Int, node: Int) -> Bool {

@@ -10,8 +10,9 @@ pub fn split(file: [u8]) -> ByteParts {
   (file.strip_prefix("\u{feff}") else file).split('\n')
 }
 
-// Returns a line's words, up to any comment. Fails unless it's one line of UTF-8 text.
-pub fn read_words(line: [u8]) -> List<Str> {
+// Returns a line's words, up to any comment. Fails unless it's one line of UTF-8 text. It's inline
+// because it runs for every line.
+pub inline fn read_words(line: [u8]) -> List<Str> {
   claim if succeeds { syntax.is_one_line(line) and result == syntax.words(line) }
 
   text = line.utf8() else fail Problem.not_utf8
