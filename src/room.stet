@@ -211,12 +211,8 @@ pub fn Room.path(self, failed: NodeId?, outlet: NodeId) -> List<NodeId> {
 
     at = match @nodes[at].kind {
       :feed => return path
-      :breaker(_, parent) => parent
-      :switch(_, preferred, backup) => if @has_power(failed, preferred) {
-        preferred
-      } else {
-        backup
-      }
+      :switch(_, preferred, backup) if not @has_power(failed, preferred) => backup
+      :breaker(_, input) | :switch(_, input, _) => input  // Sharing an arm makes this loop quicker.
     }
 
     path.push(at)
