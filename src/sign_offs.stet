@@ -33,8 +33,8 @@ proof fn later_is_below(room: Room, outlet: NodeId, node: NodeId, top: NodeId) {
     rules.is_at_or_below(room, node, top)
   }
 
-  if room.source(none, outlet) is some(parent) {
-    later_is_below(room, parent, if node == outlet { parent } else { node }, top)
+  if room.source(none, outlet) is some(input) {
+    later_is_below(room, input, if node == outlet { input } else { node }, top)
   }
 }
 
