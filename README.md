@@ -1,13 +1,40 @@
 # rack-audit
 
-Checks that a data center's dual-feed racks stay powered, with every breaker inside its continuous
-limit, after any single failure. It fails each feed, breaker, transfer switch and power supply in
-turn, and reports the breakers that are overloaded and the equipment that goes dark.
+rack-audit is a command for a data center engineer who has to approve new equipment. It checks that
+a room's dual-feed racks stay powered, with every breaker inside its continuous limit, after any
+single failure. It fails each feed, breaker, transfer switch and power supply in turn, and reports
+the breakers that are overloaded and the equipment that goes dark.
+
+## Auditing a room
+
+Run all of this page's commands from the project's top folder. First build the program:
 
     stet build -o tmp/rack-audit
-    tmp/rack-audit examples/room.txt
 
+You describe a room in a text file. In this one, each of two feeds supplies a panel, and each panel
+supplies one of a rack's power strips. Three devices plug into both strips. A breaker may carry 80%
+of its rating continuously.
+
+```console
+$ cat examples/room.txt
+# One rack, with a power strip on each feed.
+continuous 80%
+feeds A B
+
+breaker panel-a 60A from A
+breaker panel-b 60A from B
+breaker rack1-a 20A from panel-a
+breaker rack1-b 30A from panel-b
+
+device web    4.5A   on rack1-a rack1-b
+device db     7.25A  on rack1-a rack1-b
+device switch 1201mA on rack1-a rack1-b
 ```
+
+To audit the room, name its file:
+
+```console
+$ tmp/rack-audit examples/room.txt
 4 breakers and 3 devices. A breaker's limit is 80% of its rating.
 
 Name       Rating     Limit   Normal     Worst  Headroom  Worst case
@@ -21,18 +48,39 @@ rack1-b  30.000 A  24.000 A  6.476 A  12.951 A  11.049 A  Feed A fails
 PASS: no overloaded breakers and no dark devices, in normal running and 12 single failures.
 ```
 
-To try new equipment without editing the room's file, put it in a file of its own, and name both.
-Here gpu.txt has the line `device gpu 4A on rack1-a rack1-b`:
+The last line is the verdict. The table has a row for each feed, breaker and transfer switch:
 
-    tmp/rack-audit examples/room.txt gpu.txt
+- **Rating** is the figure from the file, and **Limit** is the part of it that may be carried
+  continuously. A feed has neither, so to limit one, put a main breaker below it.
+- **Normal** is the load when nothing has failed.
+- **Worst** is the highest load, in normal running or after any single failure, and **Worst case**
+  says when that happens.
+- **Headroom** is the limit less the worst load. It's negative if the breaker can be overloaded.
 
-Any one file may be `-`, for standard input:
+The exit code is 0 for a pass, and 1 for an overload or for a blackout that isn't accepted. It's 2
+for a wrong command line or a file that's unreadable or has a mistake, and 3 if the report couldn't
+be written.
 
-    echo 'device gpu 4A on rack1-a rack1-b' | tmp/rack-audit examples/room.txt -
+## Trying new equipment
 
-That report ends:
+You needn't edit the room's file to try new equipment. Put the equipment in a file of its own, and
+name both. This server draws 4 A, but rack1-a has only 3.049 A of headroom, so the room fails. The
+report lists what goes wrong under each failure that causes it:
 
-```
+```console
+$ cat examples/gpu.txt
+device gpu 4A on rack1-a rack1-b
+$ tmp/rack-audit examples/room.txt examples/gpu.txt
+4 breakers and 4 devices. A breaker's limit is 80% of its rating.
+
+Name       Rating     Limit   Normal     Worst  Headroom  Worst case
+A               -         -  8.476 A  16.951 A         -  Feed B fails
+B               -         -  8.476 A  16.951 A         -  Feed A fails
+panel-a  60.000 A  48.000 A  8.476 A  16.951 A  31.049 A  Feed B fails
+panel-b  60.000 A  48.000 A  8.476 A  16.951 A  31.049 A  Feed A fails
+rack1-a  20.000 A  16.000 A  8.476 A  16.951 A  -0.951 A  Feed B fails
+rack1-b  30.000 A  24.000 A  8.476 A  16.951 A   7.049 A  Feed A fails
+
 Feed B fails:
   OVERLOAD  rack1-a carries 16.951 A, 0.951 A over its limit
 
@@ -45,17 +93,15 @@ Breaker rack1-b fails:
 FAIL: 1 overloaded breaker and 0 dark devices, in normal running and 14 single failures.
 ```
 
-The exit code is 0 for a pass, 1 for an overload or a blackout that isn't accepted, 2 for a wrong
-command line or a file that's unreadable or has a mistake, and 3 if the report couldn't be written.
+Any one file may be `-`, for standard input, so this prints the same report:
 
-## The files
-
-The files are read in the order given, as the lines of one room. So an earlier file is above a later
-one, and "once" means once in all of them. A file's last line ends with that file, line feed or not.
-Each may begin with a byte-order mark, or be empty. With several files, a mistake's message begins
-like `gpu.txt: line 2`, or `standard input: line 2`.
+    echo 'device gpu 4A on rack1-a rack1-b' | tmp/rack-audit examples/room.txt -
 
 Name every file, and don't join them with another command, which can lose a line without a warning.
+
+## Describing a room
+
+A room's file has these kinds of line:
 
 | Line | Meaning |
 |-|-|
@@ -64,7 +110,7 @@ Name every file, and don't join them with another command, which can lose a line
 | `feeds A B` | The names of the two feeds. Required, once. |
 | `breaker NAME RATING from PARENT` | A breaker below a feed, a transfer switch or another breaker. |
 | `transfer NAME RATING from PREFERRED BACKUP` | A transfer switch. Each input is a feed, a breaker or another switch. |
-| `device NAME DRAW on BREAKER [BREAKER]` | Equipment with one or two cords, and its whole draw. The cords go to power supplies 1 and 2, in that order. Each plugs into a breaker or a switch. |
+| `device NAME DRAW on BREAKER [BREAKER]` | Equipment with one or two cords, and its whole draw. The cords go to power supplies 1 and 2, in that order. Each plugs into a breaker or a switch, and never straight into a feed. |
 | `accept DEVICE up to NAME` | Signs off the risk that DEVICE goes dark when NAME, anything below NAME or its own power supply fails. |
 
 Write a current as `16A`, `1.25A` or `1250mA`, in whole milliamps. A name is one word, is unique and
@@ -75,39 +121,32 @@ A name can't have a control character, or one of these invisible ones, which pas
 U+00A0, U+00AD, U+2000 to U+200F, U+202F, U+205F to U+206F, U+3000 and U+FEFF. A comment may hold
 the invisible ones.
 
-A draw may also be in whole watts, as `520W`, or in kilowatts with up to three decimals, as `1.04kW`:
+### Draws in watts
 
-```
+A draw may also be in whole watts, as `520W`, or in kilowatts with up to three decimals, as `1.04kW`.
+The room then has to give its voltage. This adds a server in watts, and shows just one strip's row:
+
+```console
+$ cat examples/watts.txt
 voltage 208V
-device web 520W on rack1-a rack1-b
+device app 520W on rack1-a rack1-b
+$ tmp/rack-audit examples/room.txt examples/watts.txt | grep rack1-a
+rack1-a  20.000 A  16.000 A  7.726 A  15.451 A   0.549 A  Feed B fails
 ```
 
-Its current is its watts divided by the voltage, which here is 2.5 A. There's no power factor, so
+The server's current is its watts divided by the voltage, or 2.5 A. There's no power factor, so
 **where a datasheet gives both watts and volt-amps, write the volt-amps,** with `W` or `kW` as the
 unit. A draw in `VA` or `kVA` is a mistake, whose message says the same. No voltage is ever assumed.
 A file may mix watts and amps, and the voltage has no effect on the amps. Ratings and the report are
 always in amps.
 
-Two live cords carry half of a draw each, and one alone carries all of it. A breaker's load is added
-up exactly and then rounded up to a milliamp, and its limit is rounded down. A load may equal the
-limit. So three servers of `640W` at `120V` come to exactly 16 A, though each draws 5333⅓ mA.
-
-Two mistakes can't be detected:
-
-- A file has no closing line, so one that's cut short can still be a valid room. Check the counts on
-  the report's first line. In particular, **a file that's still being written can pass,** since its
-  text can't show that there's more to come. So don't have a script rewrite one in place. Write a new
-  file in the same folder, and then rename it, as in `make-room > room.new && mv room.new room.txt`.
-- Names are compared byte for byte, so names that only look alike, as with a Latin and a Cyrillic
-  `a`, are different names. So are two that differ by an invisible character that isn't listed above.
-  A load that's divided between two such breakers can pass.
-
-## Single-corded equipment
+### Single-corded equipment
 
 A device with one cord can always go dark, which fails the layout unless it's accepted. Put it on a
-transfer switch, and sign off the risk that's left:
+transfer switch, and sign off the risk that's left with an `accept` line:
 
-```
+```console
+$ cat examples/single-corded.txt
 continuous 80%
 feeds A B
 breaker rack-a 20A from A
@@ -120,9 +159,10 @@ accept mgmt up to B
 accept kvm up to ats
 ```
 
-That report ends:
+The report ends with the risks that were signed off, and the verdict:
 
-```
+```console
+$ tmp/rack-audit examples/single-corded.txt | tail -n 5
 Accepted risks:
   ACCEPTED  kvm goes dark in 2 failures, up to ats
   ACCEPTED  mgmt goes dark in 3 failures, up to B
@@ -138,6 +178,29 @@ For an `accept` line, a switch is below both of its inputs. A blackout that the 
 still fails the layout, so `accept kvm up to ats` catches a switch whose inputs are both on feed A.
 The line is a mistake if the failure that it names doesn't leave the device dark, or if the device
 already has one.
+
+### Several files
+
+The files are read in the order given, as the lines of one room. So an earlier file is above a later
+one, and "once" means once in all of them. A file's last line ends with that file, line feed or not.
+Each may begin with a byte-order mark, or be empty. With several files, a mistake's message begins
+like `gpu.txt: line 2`, or `standard input: line 2`.
+
+## How loads are added up
+
+Two live cords carry half of a draw each, and one alone carries all of it. A breaker's load is added
+up exactly and then rounded up to a milliamp, and its limit is rounded down. A load may equal the
+limit. So three servers of `640W` at `120V` come to exactly 16 A, though each draws 5333⅓ mA.
+
+## Two mistakes that it can't detect
+
+- A file has no closing line, so one that's cut short can still be a valid room. Check the counts on
+  the report's first line. In particular, **a file that's still being written can pass,** since its
+  text can't show that there's more to come. So don't have a script rewrite one in place. Write a new
+  file in the same folder, and then rename it, as in `make-room > room.new && mv room.new room.txt`.
+- Names are compared byte for byte, so names that only look alike, as with a Latin and a Cyrillic
+  `a`, are different names. So are two that differ by an invisible character that isn't listed above.
+  A load that's divided between two such breakers can pass.
 
 ## What's proved, and what's only tested
 
@@ -227,7 +290,7 @@ Tests cover those. Nothing shows that a file is complete.
 The tests read generated files back, with and without a mistake, divide them at random, and compare
 the audit and the report with plain models on generated rooms. They run the built program on 100,000
 servers, in amps and in watts, in one file and in thousands, and with and without switches and
-sign-offs. They also run this page's commands for trying new equipment.
+sign-offs. They also run this page's examples.
 
 **Checked at run time:** that the wiring leads back to the feeds with no loops, that indexes are in
 range and that no sum overflows. If one of those failed, the program would crash without a verdict.

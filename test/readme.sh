@@ -1,17 +1,27 @@
 #!/bin/sh
-# Runs README.md's commands for trying new equipment, just as they're written there. However the
-# room's file ends, the report has to be the one for the room with that equipment in it.
+# Runs README.md's examples, just as they're written there.
 set -eu
 
 project=$(dirname "$0")/..
-from_file=$(grep '^    tmp/rack-audit .* gpu.txt$' "$project/README.md")
-from_pipe=$(grep -F '| tmp/rack-audit ' "$project/README.md")
-room=$(cat "$project/examples/room.txt")
 mkdir tmp examples
 ln -s "$PROGRAM" tmp/rack-audit
+cp "$project"/examples/*.txt examples
 
-echo 'device gpu 4A on rack1-a rack1-b' > gpu.txt
-printf '%s\n' "$room" "$(cat gpu.txt)" > edited
+# Each command in a console block prints just what's shown below it.
+awk '/^```/ { is_console = /console/; next } is_console' "$project/README.md" > shown
+grep '^\$ ' shown > commands
+while read -r prompt command; do
+  printf '%s %s\n' "$prompt" "$command"
+  sh -c "$command" < /dev/null 2>&1 || true
+done < commands > printed
+diff shown printed
+
+# The two commands for trying new equipment give the report for the room with that equipment in it,
+# however the room's file ends.
+from_file=$(grep -o 'tmp/rack-audit .*gpu.txt$' commands)
+from_pipe=$(grep -F '| tmp/rack-audit ' "$project/README.md")
+room=$(cat examples/room.txt)
+printf '%s\n' "$room" "$(cat examples/gpu.txt)" > edited
 "$PROGRAM" edited > expected || true
 grep -q '^FAIL: 1 overloaded breaker' expected || { echo "the new device should overload"; exit 1; }
 
