@@ -204,93 +204,72 @@ limit. So three servers of `640W` at `120V` come to exactly 16 A, though each dr
 
 ## What's proved, and what's only tested
 
-The proofs run from the files' bytes to what's printed, and cover every run that doesn't crash. What
-they say of a breaker holds for a transfer switch too. A sign-off is an `accept` line.
+If you're approving equipment, these are the promises that matter. They're proved for every room,
+from the files' bytes to what's printed, in every run that doesn't crash. What this section says of
+a breaker holds for a transfer switch too.
 
-They compare the code with plain statements of what it should do: src/syntax.stet for the files,
-src/rules.stet for the loads, parts of src/room.stet and src/lifelines.stet for the wiring, and
-src/wording.stet for the report.
+1. **The verdict is right.** A room passes exactly when no breaker is over its limit and every
+   blackout is accepted, in normal running and after every single failure.
+2. **The room that's audited is the one that you wrote.** Every line of every file counts once, with
+   its own name, figure and wiring. If a file is unreadable or refused, there's no verdict.
+3. **Load never vanishes or counts twice.** Before rounding, the two feeds together carry exactly
+   what the powered devices draw, even when both of a device's cords lead back to the same breaker.
+4. **Rounding never hides an overload.** If a room passes, its unrounded loads are within its
+   unrounded limits.
+5. **Headroom is safe to use.** One new device that draws no more than a breaker's headroom can't
+   overload that breaker, however it's wired. The breakers above it have their own headroom.
+6. **A sign-off excuses only the blackouts that it describes.** Adding, changing or removing an
+   `accept` line changes no load, hides no overload and excuses no other device.
 
-**Proved of reading,** for any files that aren't refused:
+### What else is proved
 
-- Each file on the command line is read once, in order. The room's lines are all of their lines, and
-  none runs on into the next file.
-- The room has exactly the files' feeds, breakers, switches and devices, in order, each with its own
-  name, figure and wiring, and it has their percentage.
-- It has the voltage on their one `voltage` line, or none if there's no such line. If any draw is in
-  watts, they have that line.
-- A device is signed off exactly as an `accept` line says. None has two such lines, and the failure
-  that each line names does leave its device dark.
-- Every other line is blank or a comment, and no comment hides a line behind an odd line break.
-- No two feeds, breakers or devices share a name, so the wiring can be read in only one way, and a
-  line that's pasted twice can't count twice.
-- No name has one of the invisible characters that are listed above.
+**Reading.** In a room that gets a verdict, no name is declared twice or has one of the invisible
+characters that are listed above, and no comment hides a line behind an odd line break. A device has
+at most one sign-off, and the failure that it names does leave the device dark.
 
-**Proved of the loads,** before they're rounded. The report rounds each one up by itself, so its
-figures may not add up to the milliamp: two feeds that show 6.476 A each can be sharing 12.951 A.
+**Loads.** Before rounding, each feed and breaker carries just what's plugged into it and what the
+breakers below draw from it, or nothing if it has no power. A powered switch draws from exactly one
+input, which is the preferred one if that has power. A draw in watts counts as exactly its watts
+divided by the room's own voltage, and a voltage changes no load in a room with no such draw. Each
+load is rounded up just once, by less than a milliamp. So the table's figures may not add up: two
+feeds that show 6.476 A each can be sharing 12.951 A.
 
-- A draw in watts counts as exactly its watts divided by the room's voltage.
-- The two feeds together carry exactly what the powered devices draw.
-- Every feed and breaker carries just what's plugged into it, plus the loads of the breakers that
-  draw from it. It carries nothing if it has no power.
-- No breaker carries more of a device than the device draws. If both cords draw through it, it
-  carries exactly that draw while the device has power.
-- A powered switch draws from exactly one input: the preferred one if that has power, and otherwise
-  the backup, which then has power.
+**The report.** Every cell of the table is right, and so are the counts in the first line, the
+ACCEPTED lines and the verdict. Every overload and blackout that's printed is real, and has the
+right name, cause and figures. None is missed, though an overload of normal running needn't be
+listed again, and an accepted blackout is only counted. The command prints nothing else on standard
+output, and its exit code is right for a verdict, an unreadable or refused file and a failed write.
 
-**Proved of the audit,** where a breaker is overloaded if its load, rounded up to a milliamp, is over
-its limit:
+### What's only tested
 
-- A layout passes exactly when no breaker is overloaded and every blackout is accepted, in normal
-  running and after every single failure.
-- A load is rounded just once, upward, by less than a milliamp, however many draws it has. If a
-  layout passes, the unrounded loads are within the unrounded limits too. No limit is above its
-  breaker's rating.
-- Every overload that the audit finds is real and has the right load. It finds all those of normal
-  running, and under each failure, all that the failure causes or adds to.
-- It finds exactly the devices that each failure leaves dark, and accepts exactly the blackouts that
-  their own sign-offs describe.
-- Adding, changing or removing a sign-off changes no load, hides no overload and excuses no other
-  device. `accept kvm up to ats` never covers a failure further up that leaves `ats` without power.
-- Giving a voltage to a room with no draws in watts changes no load, overload or blackout.
-
-**Proved of the report:**
-
-- Every cell of the table is right. The worst load is reached in the case that's named, and neither
-  normal running nor any single failure exceeds it.
-- Headroom is the limit less the worst load. Rounding never overstates it, and it's negative exactly
-  when the breaker can be overloaded. One new device that draws no more than a breaker's headroom
-  can't overload that breaker, however it's wired. The breakers above it have their own headroom.
-- Each overload that the audit finds, and each blackout that it doesn't accept, is printed under its
-  cause, with the right name, load and excess, and no others are.
-- Each device that's signed off has one ACCEPTED line, in the devices' order, with the right count
-  and name.
-- The first line and the verdict are right. The verdict counts each overloaded breaker, each device
-  with a blackout that isn't accepted, and each accepted risk once.
-- The command prints that report and nothing else, and exits with 0 for a pass and 1 for a fail, or
-  with 3 if the write fails. If any file is unreadable or refused, it exits with 2 and prints nothing
-  on standard output.
-
-**Where the proofs stop.** They take Stet's library as it is for reading the command line, a whole
-file and a decimal number, dropping the percentage's trailing zeros and lining up the table's cells.
-Tests cover those. Nothing shows that a file is complete.
-
-**Only tested:**
-
-- That a correct room isn't refused, and gets the same report however it's divided among files.
-- That a name has to be declared above the line that uses it.
-- That the `voltage` line has to be above the first draw in watts, and that it doesn't change a byte
-  of the report if there's no such draw.
-- The message, file name and line number for a mistake, the message for an unreadable file, the exit
-  code for a wrong command line such as a second `-`, and the refusal of a name with a control
-  character.
-- The order of the failures' sections and their lines, that none is repeated, and that a tie for the
-  worst case goes to the first.
+- A correct room isn't refused, and gets the same report however it's divided among files.
+- A name has to be declared above the line that uses it, and can't have a control character.
+- The `voltage` line has to be above the first draw in watts. If there's no such draw, it doesn't
+  change a byte of the report.
+- A mistake gets the right message, file name and line number, and an unreadable file gets the right
+  message. A wrong command line, such as one with a second `-`, exits with 2.
+- The failures' sections and their lines are in order, none is repeated, and a tie for the worst
+  case goes to the first.
+- Stet's library does its part, which is to read the command line, a whole file and a decimal
+  number, to drop the percentage's trailing zeros and to line up the table's cells.
 
 The tests read generated files back, with and without a mistake, divide them at random, and compare
 the audit and the report with plain models on generated rooms. They run the built program on 100,000
 servers, in amps and in watts, in one file and in thousands, and with and without switches and
 sign-offs. They also run this page's examples.
 
-**Checked at run time:** that the wiring leads back to the feeds with no loops, that indexes are in
-range and that no sum overflows. If one of those failed, the program would crash without a verdict.
+As it runs, the program checks that the wiring leads back to the feeds with no loops, that indexes
+are in range and that no sum overflows. If one of those checks failed, it would crash without a
+verdict.
+
+### Where the proofs are
+
+The proofs compare the code with plain statements of what it should do. Those are src/syntax.stet
+for the files, parts of src/figures.stet for the figures, parts of src/room.stet and
+src/lifelines.stet for the wiring, src/rules.stet for the loads and the verdict, and
+src/wording.stet for the report. What follows from the rules is proved in src/theorems/.
+
+To check the proofs and then run the tests:
+
+    stet prove --thorough
+    stet test --thorough --scripts
