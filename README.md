@@ -192,6 +192,9 @@ Two live cords carry half of a draw each, and one alone carries all of it. A bre
 up exactly and then rounded up to a milliamp, and its limit is rounded down. A load may equal the
 limit. So three servers of `640W` at `120V` come to exactly 16 A, though each draws 5333⅓ mA.
 
+A room of 100,000 servers takes under a second, but very deep wiring is slow: two chains of a
+thousand breakers, with a device at each level, take about 20 seconds.
+
 ## Two mistakes that it can't detect
 
 - A file has no closing line, so one that's cut short can still be a valid room. Check the counts on
