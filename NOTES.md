@@ -46,7 +46,6 @@ None.
 - A voltage is written in digits alone, so `+208V` and `208.0V` are mistakes. The number before `W`
   is read like one before `mA`, and the number before `kW` like one before `A`. So `350.0W` is a
   mistake, and `1.0400kW` isn't.
-- A feed has no rating. To limit one, put a main breaker below it.
 - A rack has no line of its own: it's the breakers that its devices plug into.
 
 ### The messages
