@@ -171,8 +171,8 @@ PASS: no overloaded breakers and no dark devices, apart from 2 accepted risks, i
 ```
 
 A switch draws its whole load from its preferred input while that has power, and otherwise from its
-backup. Cords stay live through a transfer. It has a breaker's limit, counts as a breaker if it's
-overloaded, and can fail like one.
+backup. Cords stay live through a transfer. A switch has a breaker's limit, counts as a breaker if
+it's overloaded, and can fail like one.
 
 For an `accept` line, a switch is below both of its inputs. A blackout that the line doesn't describe
 still fails the layout, so `accept kvm up to ats` catches a switch whose inputs are both on feed A.
@@ -199,8 +199,8 @@ thousand breakers, with a device at each level, take about 20 seconds.
 
 - A file has no closing line, so one that's cut short can still be a valid room. Check the counts on
   the report's first line. In particular, **a file that's still being written can pass,** since its
-  text can't show that there's more to come. So don't have a script rewrite one in place. Write a new
-  file in the same folder, and then rename it, as in `make-room > room.new && mv room.new room.txt`.
+  text can't show that there's more to come. So don't have a script rewrite one in place. Have it
+  write a new file in the same folder, and rename that over the old one once it's complete.
 - Names are compared byte for byte, so names that only look alike, as with a Latin and a Cyrillic
   `a`, are different names. So are two that differ by an invisible character that isn't listed above.
   A load that's divided between two such breakers can pass.
