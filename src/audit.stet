@@ -253,6 +253,7 @@ pub fn run(room: Room) -> Audit {
   // An overload that a failure doesn't raise is there in normal running too, so it isn't missed.
   prove if findings.is_empty() { not must_report(room, :normal) }
   prove if not findings.is_empty() { not rules.survives(room, findings[0].scenario) }
+  proof rules.unrounded_loads_fit(room)
   accepted_failures =
     List.filled_by(room.devices.size, device => sign_offs.count_accepted_failures(room, device))
   Audit { normal_loads, peaks, findings, accepted_failures }

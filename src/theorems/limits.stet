@@ -8,6 +8,19 @@ pub proof fn a_load_is_rounded_once(room: Room, scenario: Scenario, node: NodeId
     <= ticks_per_milliamp(room) * milliamps(room, scenario, node)
 }
 
+// If a rounded load is within its limit, the unrounded load is too. This is the arithmetic behind
+// the last claim on `audit.run`.
+pub proof fn unrounded_loads_fit(room: Room) {
+  claim every scenario: Scenario {
+    every node in 0..room.nodes.size {
+      if rating(room, node) is some(rated) and not is_overloaded(room, scenario, node) {
+        load(room, scenario, node) * 10_000
+          <= ticks_per_milliamp(room) * rated * room.continuous.units
+      }
+    }
+  }
+}
+
 // A breaker's or a switch's headroom is negative exactly when something overloads it, and it's
 // never more than the unrounded limit less any unrounded load.
 pub proof fn headroom_is_real(room: Room, worst: Scenario, node: NodeId, rated: Int) {
